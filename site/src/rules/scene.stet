@@ -1,0 +1,44 @@
+// A scene is the street at one instant. The picture and the collisions both ask it about each
+// surface, which is why they can't disagree.
+import ./color { Color, Primary }
+import ./rect { Rect }
+import ./street { Street, Surface }
+
+// The runner's shadow keeps the light off whatever she's inside, so it waits until she is clear.
+pub data Scene { street: read Street, tick: Int, shadow: Rect }
+
+// The color that the surface is drawn in.
+pub fn Scene.color_of(self, surface: Surface) -> Color {
+  claim every primary: Primary {
+    result.has(primary)
+      == (surface.paint.has(primary)
+        and @street.brings(primary, surface.rect, @tick)
+        and not surface.rect.overlaps(@shadow))
+  }
+
+  if surface.rect.overlaps(@shadow) { return color.black }
+  surface.paint.under(@street.light_on(surface.rect, @tick))
+}
+
+pub fn Scene.is_solid(self, surface: Surface) -> Bool {
+  // The picture and the collisions agree.
+  claim result == (@color_of(surface) != color.black)
+
+  // Nothing is ever solid around the runner.
+  claim if surface.rect.overlaps(@shadow) { not result }
+
+  // Anything else is solid exactly when it reflects a color of the light that reaches it.
+  claim if not surface.rect.overlaps(@shadow) {
+    result == (any primary: Primary {
+      surface.paint.has(primary) and @street.brings(primary, surface.rect, @tick)
+    })
+  }
+
+  @color_of(surface) != color.black
+}
+
+// Whether the surface would be solid if the runner weren't in it.
+pub fn Scene.is_waiting(self, surface: Surface) -> Bool {
+  surface.rect.overlaps(@shadow)
+    and surface.paint.under(@street.light_on(surface.rect, @tick)) != color.black
+}

@@ -1,0 +1,30 @@
+import ./color { Color, Primary }
+import ./dawn
+import ./lamp { Lamp }
+import ./rect { Rect }
+
+// The kind only changes how a surface is decorated. They all obey the same rule.
+pub type Kind = paving | awning | wall | shutter | ledge | roof | plank
+
+// A surface is lit as a whole, by any light that touches it.
+pub data Surface { kind: Kind, rect: Rect, paint: Color }
+
+pub data Street { surfaces: List<Surface>, lamps: List<Lamp> }
+
+// Whether daylight or a lamp brings this primary to a place.
+pub spec fn Street.brings(self, primary: Primary, rect: Rect, tick: Int) -> Bool {
+  rect.top > dawn.line(tick)
+    or (any lamp in @lamps { lamp.beam.touches(rect) and lamp.shines(tick).has(primary) })
+}
+
+pub fn Street.light_on(self, rect: Rect, tick: Int) -> Color {
+  claim every primary: Primary { result.has(primary) == @brings(primary, rect, tick) }
+
+  if rect.top > dawn.line(tick) { return color.white }
+  var light = color.black
+  for lamp in @lamps {
+    if lamp.beam.touches(rect) { light = light.plus(lamp.shines(tick)) }
+  }
+
+  light
+}
