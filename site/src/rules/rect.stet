@@ -13,3 +13,44 @@ pub fn Rect.shares_columns(self, other: Rect) -> Bool {
 }
 
 pub fn Rect.shares_rows(self, other: Rect) -> Bool { @bottom < other.top and other.bottom < @top }
+
+pub type Direction = left | right | down | up
+
+pub fn Rect.moved(self, direction: Direction, distance: Int) -> Rect {
+  match direction {
+    :left => Rect { ..self, left: @left - distance, right: @right - distance }
+    :right => Rect { ..self, left: @left + distance, right: @right + distance }
+    :down => Rect { ..self, bottom: @bottom - distance, top: @top - distance }
+    :up => Rect { ..self, bottom: @bottom + distance, top: @top + distance }
+  }
+}
+
+// Returns how far this can move before it meets the other, or none if that isn't in its path.
+pub fn Rect.gap_to(self, other: Rect, direction: Direction) -> Int? {
+  (is_in_line, gap) = match direction {
+    :left => (@shares_rows(other), @left - other.right)
+    :right => (@shares_rows(other), other.left - @right)
+    :down => (@shares_columns(other), @bottom - other.top)
+    :up => (@shares_columns(other), other.bottom - @top)
+  }
+
+  if is_in_line and gap >= 0 { gap } else { none }
+}
+
+// Whether the smallest rectangle that holds both ends of a move overlaps this one.
+pub spec fn Rect.is_between(self, from: Rect, to: Rect) -> Bool {
+  min(from.left, to.left) < @right
+    and @left < max(from.right, to.right)
+    and min(from.bottom, to.bottom) < @top
+    and @bottom < max(from.top, to.top)
+}
+
+// Whether the other lies right against this one, on that side of it.
+pub spec fn Rect.meets(self, other: Rect, side: Direction) -> Bool {
+  match side {
+    :left => @shares_rows(other) and @left == other.right
+    :right => @shares_rows(other) and @right == other.left
+    :down => @shares_columns(other) and @bottom == other.top
+    :up => @shares_columns(other) and @top == other.bottom
+  }
+}

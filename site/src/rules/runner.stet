@@ -1,0 +1,139 @@
+// How the runner moves. Speeds are in millimeters a tick.
+import ./collision { is_against, is_clear }
+import ./rect { Direction, Rect }
+import ./scene { Scene }
+
+pub const width = 600
+pub const height = 1400
+pub const top_speed = 150
+
+const grip = 25
+const air_grip = 16
+const gravity = 15
+const fastest_fall = 340
+const fastest_wall_slide = 70
+const jump_speed = 325
+const wall_jump_speed = 295
+
+// She rises no faster than this once the jump key is let go, so a tap makes a hop.
+const hop_speed = 140
+
+// For this many ticks, a jump that's pressed too early is remembered, and a ledge or a wall that
+// she has just left still counts.
+const grace_ticks = 6
+
+// A wall jump carries her outward for this many ticks before she can steer again.
+const push_ticks = 6
+
+pub table Steer | sign: Int {
+  straight      | 0
+  left          | -1
+  right         | 1
+}
+
+// What the player holds during one tick.
+pub data Keys { steer: Steer = :straight, is_jumping: Bool = false }
+
+pub type Footing = air | ground | wall_on_left | wall_on_right
+
+pub type Runner {
+  pub readonly body: Rect,
+  pub readonly speed_x: Int = 0,
+  pub readonly speed_y: Int = 0,
+  pub readonly footing: Footing = :ground,
+  pub readonly faces_left: Bool = false,
+  pub readonly was_jumping: Bool = false,
+  last_footing: Footing = :air,
+  footing_grace: Int = 0,
+  jump_grace: Int = 0,
+  push: Int = 0,
+}
+  claim @body.right == @body.left + width and @body.top == @body.bottom + height
+
+// Stands her with the middle of her feet at this point.
+pub fn Runner.new(x: Int, y: Int) -> Runner {
+  left = x - width / 2
+  Runner { body: Rect { left, right: left + width, bottom: y, top: y + height } }
+}
+
+pub fn Runner.x(self) -> Int { @body.left + width / 2 }
+
+// She moves across first and then up or down, so this is where her path turns.
+pub spec fn elbow(from: Rect, to: Rect) -> Rect { Rect { ..from, left: to.left, right: to.right } }
+
+// Plays one tick.
+pub fn Runner.step(edit self, scene: Scene, keys: Keys) {
+  proved require scene.shadow == @body
+
+  // Her whole path is clear of everything that's solid in the picture that the player saw.
+  claim is_clear(scene, old @body, elbow(old @body, @body))
+  claim is_clear(scene, elbow(old @body, @body), @body)
+
+  // She stands exactly when something solid is under her feet.
+  claim (@footing == :ground) == is_against(scene, @body, :down)
+
+  @steer(keys.steer)
+  @fall(keys)
+  @jump(keys.is_jumping)
+  @move_across(scene)
+  @move_up_or_down(scene)
+  @footing = footing_at(scene, @body)
+}
+
+fn Runner.steer(edit self, steer: Steer) {
+  if @push > 0 {
+    @push -= 1
+    return
+  }
+
+  if steer != :straight { @faces_left = steer == :left }
+  change = if @footing == :ground { grip } else { air_grip }
+  @speed_x += (steer.sign * top_speed - @speed_x).clamp(-change, change)
+}
+
+fn Runner.fall(edit self, keys: Keys) {
+  is_sliding = (@footing, keys.steer) is (:wall_on_left, :left) | (:wall_on_right, :right)
+  @speed_y = max(@speed_y - gravity, if is_sliding { -fastest_wall_slide } else { -fastest_fall })
+  if not keys.is_jumping and @push == 0 { @speed_y = min(@speed_y, hop_speed) }
+}
+
+fn Runner.jump(edit self, is_jumping: Bool) {
+  @jump_grace = if is_jumping and not @was_jumping { grace_ticks } else { max(@jump_grace - 1, 0) }
+  @was_jumping = is_jumping
+  @footing_grace = if @footing == :air { max(@footing_grace - 1, 0) } else { grace_ticks }
+  if @footing != :air { @last_footing = @footing }
+  if @jump_grace == 0 or @footing_grace == 0 { return }
+
+  @jump_grace = 0
+  @footing_grace = 0
+  if @last_footing == :ground {
+    @speed_y = jump_speed
+    return
+  }
+
+  @faces_left = @last_footing == :wall_on_right
+  @speed_x = if @faces_left { -top_speed } else { top_speed }
+  @speed_y = wall_jump_speed
+  @push = push_ticks
+}
+
+fn Runner.move_across(edit self, scene: Scene) {
+  direction: Direction = if @speed_x < 0 { :left } else { :right }
+  wanted = @body.moved(direction, @speed_x.abs())
+  @body = collision.slide(scene, @body, direction, @speed_x.abs())
+  if @body != wanted { @speed_x = 0 }
+}
+
+fn Runner.move_up_or_down(edit self, scene: Scene) {
+  direction: Direction = if @speed_y < 0 { :down } else { :up }
+  wanted = @body.moved(direction, @speed_y.abs())
+  @body = collision.slide(scene, @body, direction, @speed_y.abs())
+  if @body != wanted { @speed_y = 0 }
+}
+
+fn footing_at(scene: Scene, body: Rect) -> Footing {
+  if collision.touches(scene, body, :down) { return :ground }
+  if collision.touches(scene, body, :right) { return :wall_on_right }
+  if collision.touches(scene, body, :left) { return :wall_on_left }
+  :air
+}
