@@ -18,6 +18,7 @@ fn trial(painted: [(Rect, Color)], out_at: Int = 9999) -> Trial {
   street = Street {
     surfaces: painted.map(((rect, paint)) => Surface { kind: :wall, rect, paint }),
     lamps: [Lamp { fixture: :lantern, beam, color: green, out_at }],
+    door: wall,
   }
 
   Trial { street }

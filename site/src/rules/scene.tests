@@ -11,7 +11,7 @@ fn sign(shade: Color, out_at: Int = 1000) -> Lamp {
 }
 
 fn seen(paint: Color, lamps: List<Lamp>, tick: Int, shadow: Rect = far_away) -> Color {
-  street = Street { surfaces: [], lamps }
+  street = Street { surfaces: [], lamps, door: far_away }
   Scene { street, tick, shadow }.color_of(Surface { kind: :awning, rect: awning, paint })
 }
 

@@ -1,0 +1,68 @@
+// A route is the keys that were held in each tick of a run. Playing them again gives the same run,
+// so a ghost obeys the light just as the player did.
+import ./run { Run }
+import ./runner { Keys, Runner }
+import ./street { Street }
+
+// A route that has been played through and found to end at the door.
+pub type Track { pub readonly route: List<Keys>, pub readonly poses: List<Runner> }
+  claim @poses.size == @route.size + 1
+
+// Returns none unless the route gets home, and does so on its very last tick.
+pub fn Track.of(street: Street, route: [Keys]) -> Track? {
+  claim if result is some(track) {
+    track.route == route and track.poses[route.size].body.overlaps(street.door)
+  }
+
+  var run = Run {}
+  var poses: List<Runner> = [run.runner]
+  for keys in route {
+    if run.is_home { return none }
+    run.step(street, keys)
+    poses.push(run.runner)
+  }
+
+  if not run.is_home { return none }
+  Track { route, poses }
+}
+
+pub fn Track.ticks(self) -> Int { @route.size }
+
+// A ghost that has got home stays at the door.
+pub fn Track.pose_at(self, tick: Int) -> Runner { @poses[tick.clamp(0, @route.size)] }
+
+// A route is saved with a letter for each tick, which is a capital while jump is held.
+table letter_for(steer: runner.Steer, is_jumping: Bool) -> u8 {
+  :straight | false => 's'
+  :straight | true  => 'S'
+  :left     | false => 'l'
+  :left     | true  => 'L'
+  :right    | false => 'r'
+  :right    | true  => 'R'
+}
+
+fn keys_for(letter: u8) -> Keys? {
+  steer: runner.Steer = match letter {
+    's' | 'S' => :straight
+    'l' | 'L' => :left
+    'r' | 'R' => :right
+    else => return none
+  }
+
+  Keys { steer, is_jumping: letter is 'A'..='Z' }
+}
+
+pub fn spell(route: [Keys]) -> Text {
+  claim result.size == route.size
+  claim every i in 0..route.size { keys_for(result[i]) == route[i] }
+
+  var letters = ""
+  for keys in route { letters.push(letter_for(keys.steer, keys.is_jumping)) }
+  letters
+}
+
+pub fn read_route(letters: Str) -> List<Keys>? {
+  var route = List<Keys>()
+  for letter in letters.bytes { route.push(try keys_for(letter)) }
+  route
+}
