@@ -9,8 +9,16 @@ pub type Kind = paving | awning | wall | shutter | ledge | roof | plank
 // A surface is lit as a whole, by any light that touches it.
 pub data Surface { kind: Kind, rect: Rect, paint: Color }
 
-// The runner starts at x = 0. A corner is the x of a street lamp whose paving is solid all night.
-pub data Street { surfaces: List<Surface>, lamps: List<Lamp>, corners: List<Int> = [], door: Rect }
+// The runner starts at x = 0.
+pub data Street {
+  surfaces: List<Surface>,
+  lamps: List<Lamp>,
+  door: Rect,
+  // Each corner is the x of a street lamp, whose paving is solid all night.
+  corners: List<Int> = [],
+  // The house fronts are far behind her, and are only scenery.
+  fronts: List<Rect> = [],
+}
 
 // Whether daylight or a lamp brings this primary to a place.
 pub spec fn Street.brings(self, primary: Primary, rect: Rect, tick: Int) -> Bool {

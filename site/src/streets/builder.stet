@@ -1,0 +1,174 @@
+// Lays out a street from left to right. Its methods take meters, and count x from the start of the
+// block that's being built.
+import random
+import ../rules/color { Color }
+import ../rules/dawn { second }
+import ../rules/lamp { Beam, Fixture, Lamp }
+import ../rules/rect { Rect, meter }
+import ../rules/street { Kind, Street, Surface }
+
+const storey = 3
+const corner_width = 3 * meter
+
+// A beam ends just inside the floor that it's aimed at.
+const soak = 300
+
+// A good runner covers this many millimeters a tick, counting her climbs.
+const good_pace = 125
+
+// No two lamps go out within this many ticks of each other.
+pub const least_gap = 10
+
+const words: List<Text> = [
+  "HOTEL", "JAZZ", "RAMEN", "BOOKS", "OPEN", "DINER", "TAXI", "RADIO", "CAFE", "DISCO", "PAWN",
+  "TACOS", "BINGO", "VINYL", "SUSHI", "PIZZA", "KINO", "TAROT", "BATHS", "CHIPS",
+]
+
+// An early lamp goes out at about the time that a good runner gets there, so it changes her way. A
+// late one stays on until daylight has taken over, so there's always something to stand on.
+pub type Hours = early | late
+
+pub type Builder {
+  rng: random.Rng,
+  origin: Int,
+  surfaces: List<Surface> = [],
+  lamps: List<Lamp> = [],
+  corners: List<Int> = [],
+  fronts: List<Rect> = [],
+}
+
+// The first block is this wide, and the corner after it is where the runner starts.
+pub fn Builder.new(seed: Int, first_width: Int) -> Builder {
+  Builder { rng: random.new(seed), origin: -first_width * meter - corner_width / 2 }
+}
+
+// Both ends are included.
+pub fn Builder.pick(edit self, low: Int, high: Int) -> Int { low + @rng.below(high - low + 1) }
+
+pub fn Builder.shuffle<T>(edit self, edit items: [T]) { @rng.shuffle(edit items) }
+
+// Ends a block of this width with a corner, and starts the next.
+pub fn Builder.turn_corner(edit self, width: Int) {
+  @origin += width * meter
+  x = @origin + corner_width / 2
+  @corners.push(x)
+  @add(:paving, @slab(0, 3, 0, 600), color.white)
+  @hang(
+    :street_lamp,
+    Beam { x, top: 4200, bottom: -soak, mouth: 200, spread: 1400 },
+    color.white,
+    :late,
+  )
+  @origin += corner_width
+}
+
+pub fn Builder.paving(edit self, from: Int, to: Int, paint: Color, level: Int = 0) {
+  for x in from..to by 2 { @add(:paving, @slab(x, min(x + 2, to), level, 600), paint) }
+}
+
+pub fn Builder.platform(edit self, kind: Kind, from: Int, to: Int, level: Int, paint: Color) {
+  @add(kind, @slab(from, to, level, 500), paint)
+}
+
+// A wall is a meter thick, and has a panel for each storey.
+pub fn Builder.wall(edit self, x: Int, from: Int, to: Int, paint: Color) {
+  for level in from..to by storey { @add(:wall, @area(x, x + 1, level, level + storey), paint) }
+}
+
+pub fn Builder.shutter(edit self, x: Int, level: Int, paint: Color) {
+  @add(:shutter, @area(x, x + 1, level, level + storey), paint)
+}
+
+pub fn Builder.front(edit self, from: Int, to: Int, height: Int) {
+  @fronts.push(@area(from, to, 0, height))
+}
+
+pub fn Builder.sign(
+  edit self,
+  x: Int,
+  height: Int,
+  spread: Int,
+  light: Color,
+  hours: Hours,
+  other: Color? = none,
+) {
+  word = words[(@lamps.size * 7 + @pick(0, 6)) % words.size]
+  @hang(:sign(word), @beam(x, height, 0, 1300, spread * meter), light, hours, other: other)
+}
+
+// A lantern hangs over the middle of the meter that starts at x.
+pub fn Builder.lantern(
+  edit self,
+  x: Int,
+  height: Int,
+  spread: Int,
+  light: Color,
+  hours: Hours,
+  down_to: Int = 0,
+) {
+  beam = @beam(x, height, down_to, 200, spread * meter + 400)
+  @hang(:lantern, Beam { ..beam, x: beam.x + meter / 2 }, light, hours)
+}
+
+// Ends the street with a door at x.
+pub fn Builder.finish(take self, x: Int) -> Street {
+  door = Rect { ..@area(x, x + 1, 0, 2), top: 2300 }
+  Street {
+    surfaces: @surfaces,
+    lamps: one_by_one(@lamps),
+    door,
+    corners: @corners,
+    fronts: @fronts,
+  }
+}
+
+// Only ever keeps a lamp on for longer, so that a late one still lasts until daylight.
+fn one_by_one(lamps: [Lamp]) -> List<Lamp> {
+  claim result.size == lamps.size
+  claim every i in 1..result.size { result[i - 1].out_at + least_gap <= result[i].out_at }
+
+  var spaced = List<Lamp>()
+  for lamp in lamps.sorted_by(it => it.out_at) {
+    earliest = if spaced.last() is some(previous) { previous.out_at + least_gap } else { 0 }
+    spaced.push(Lamp { ..lamp, out_at: max(lamp.out_at, earliest) })
+  }
+
+  spaced
+}
+
+fn Builder.hang(
+  edit self,
+  take fixture: Fixture,
+  beam: Beam,
+  light: Color,
+  hours: Hours,
+  other: Color? = none,
+) {
+  out_at = match hours {
+    :early => max(beam.x / good_pace + @pick(-3 * second, 9 * second), 5 * second)
+    :late => dawn.passes(beam.bottom) + @pick(0, 2 * second)
+  }
+
+  @lamps.push(Lamp { fixture, beam, color: light, other_color: other, out_at })
+}
+
+fn Builder.beam(self, x: Int, top: Int, floor: Int, mouth: Int, spread: Int) -> Beam {
+  Beam { x: @origin + x * meter, top: top * meter, bottom: floor * meter - soak, mouth, spread }
+}
+
+fn Builder.add(edit self, kind: Kind, rect: Rect, paint: Color) {
+  @surfaces.push(Surface { kind, rect, paint })
+}
+
+fn Builder.slab(self, from: Int, to: Int, level: Int, thickness: Int) -> Rect {
+  Rect { ..@area(from, to, level, level), bottom: level * meter - thickness }
+}
+
+fn Builder.area(self, left: Int, right: Int, bottom: Int, top: Int) -> Rect {
+  Rect {
+    left: @origin + left * meter,
+    right: @origin + right * meter,
+    bottom: bottom * meter,
+    top: top * meter,
+  }
+}

@@ -1,0 +1,38 @@
+import ../rules/color { black }
+import ../rules/dawn
+import ../rules/runner { Runner }
+
+test "a number always gives the same street, and the next gives another" {
+  expect street_for(7) == street_for(7)
+  expect street_for(7) != street_for(8)
+  expect name_of(1) == "Lantern Row" and name_of(2) == "Magpie Lane"
+}
+
+test "no two surfaces overlap" (number: Number) {
+  surfaces = street_for(number).surfaces
+  for i, surface in surfaces {
+    expect not surfaces[..i].any(other => other.rect.overlaps(surface.rect))
+  }
+}
+
+test "every corner has room for her, and holds her up from night to day" (number: Number) {
+  street = street_for(number)
+  expect street.corners[0] == 0
+  for corner in street.corners {
+    body = Runner(corner, 0).body
+    expect not street.surfaces.any(surface => surface.rect.overlaps(body))
+    floor = street.surfaces.first_where(surface => body.gap_to(surface.rect, :down) == 0)
+      else panic("a corner is paved")
+
+    // Only a lamp that goes out can take light away.
+    for tick in street.lamps.map(lamp => lamp.out_at) + [0] {
+      expect floor.paint.under(street.light_on(floor.rect, tick)) != black
+    }
+  }
+}
+
+test "lamps go out both before and after daybreak, and all of them in the end" (number: Number) {
+  lamps = street_for(number).lamps
+  expect lamps.count(lamp => lamp.out_at < dawn.daybreak) >= 8
+  expect lamps.all(lamp => 5 * dawn.second <= lamp.out_at < 90 * dawn.second)
+}
