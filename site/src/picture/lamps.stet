@@ -1,0 +1,132 @@
+import browser
+import math { tau }
+import ./camera { Camera }
+import ./ink { Ink, Pen }
+import ../rules/color
+import ../rules/dawn
+import ../rules/lamp { Beam, Lamp }
+import ../rules/scene { Scene }
+
+const iron = "#191533"
+const dead_glass = "#4a4468"
+
+// A lamp shows a countdown for this long before it goes out.
+const warning_ticks = 3 * dawn.second
+
+pub fn draw(pen: Pen, camera: Camera, scene: Scene) {
+  in_sight = scene.street.lamps.filter(lamp => is_in_sight(lamp.beam, camera))
+  pen.global_composite_operation = :screen
+  for lamp in in_sight {
+    light = lamp.shines(scene.tick)
+    if light != color.black { draw_beam(pen, lamp.beam, Ink.of(light)) }
+  }
+
+  pen.global_composite_operation = :source_over
+  for lamp in in_sight {
+    draw_fixture(pen, lamp, scene.tick)
+    draw_countdown(pen, lamp, scene.tick)
+  }
+}
+
+fn is_in_sight(beam: Beam, camera: Camera) -> Bool {
+  reach = beam.spread + 2000
+  camera.sees(beam.x - reach, beam.x + reach)
+}
+
+// This is the same outline that `Beam.touches` tests.
+fn draw_beam(pen: Pen, beam: Beam, light: Ink) {
+  shine = pen.create_linear_gradient(0, beam.top, 0, beam.bottom)
+  shine.add_color_stop(0, light.css(alpha: 0.42))
+  shine.add_color_stop(0.35, light.css(alpha: 0.24))
+  shine.add_color_stop(1, light.css(alpha: 0.14))
+  pen.fill_style = shine
+  pen.begin_path()
+  pen.move_to(beam.x - beam.mouth, beam.top)
+  pen.line_to(beam.x + beam.mouth, beam.top)
+  pen.line_to(beam.x + beam.spread, beam.bottom)
+  pen.line_to(beam.x - beam.spread, beam.bottom)
+  pen.fill()
+}
+
+fn draw_fixture(pen: Pen, lamp: Lamp, tick: Int) {
+  (x, y) = (lamp.beam.x, lamp.beam.top)
+  light = lamp.shines(tick)
+  glass = if light == color.black { dead_glass } else { Ink.of(light).css() }
+  if light != color.black {
+    ink.glow(pen, F64(x), F64(y + 350), 2000.0, Ink.of(light), 0.5)
+  }
+
+  match lamp.fixture {
+    :sign(word) => draw_sign(pen, x, y, word, glass)
+    :street_lamp => draw_street_lamp(pen, x, y, glass)
+    :lantern => draw_lantern(pen, x, y, glass)
+    :signal => draw_signal(pen, x, y, light)
+  }
+}
+
+fn draw_sign(pen: Pen, x: Int, y: Int, word: Str, glass: Str) {
+  pen.begin_path()
+  pen.round_rect(x - 1400, y, 2800, 1050, 300)
+  pen.fill_style = "rgb(25 21 51 / 0.8)"
+  pen.fill()
+  pen.stroke_style = glass
+  pen.line_width = 60
+  pen.stroke()
+  pen.fill_style = glass
+  ink.write(pen, word, x, y + 490, 680, room: 2300)
+}
+
+fn draw_street_lamp(pen: Pen, x: Int, y: Int, glass: Str) {
+  pen.fill_style = iron
+  pen.fill_rect(x - 50, 0, 100, y)
+  pen.fill_rect(x - 130, 0, 260, 700)
+  pen.fill_rect(x - 340, y + 560, 680, 110)
+  pen.fill_rect(x - 110, y + 660, 220, 130)
+  pen.fill_style = glass
+  pen.begin_path()
+  pen.move_to(x - 180, y)
+  pen.line_to(x + 180, y)
+  pen.line_to(x + 280, y + 560)
+  pen.line_to(x - 280, y + 560)
+  pen.fill()
+}
+
+fn draw_lantern(pen: Pen, x: Int, y: Int, glass: Str) {
+  pen.fill_style = glass
+  pen.begin_path()
+  pen.ellipse(x, y + 300, 330, 290, 0, 0, tau)
+  pen.fill()
+  pen.fill_style = iron
+  pen.fill_rect(x - 150, y + 540, 300, 90)
+  pen.fill_rect(x - 20, y + 600, 40, 400)
+  pen.stroke_style = ink.night.css(alpha: 0.3)
+  pen.line_width = 35
+  pen.begin_path()
+  pen.ellipse(x, y + 300, 140, 280, 0, 0, tau)
+  pen.stroke()
+}
+
+fn draw_signal(pen: Pen, x: Int, y: Int, light: color.Color) {
+  pen.fill_style = iron
+  pen.begin_path()
+  pen.round_rect(x - 850, y, 1700, 900, 450)
+  pen.fill()
+  for (offset, lens) in [(-400, color.red), (400, color.green)] {
+    pen.fill_style = if light == lens { Ink.of(lens).css() } else { dead_glass }
+    ink.disc(pen, F64(x + offset), F64(y + 450), 300.0)
+  }
+}
+
+// The beam holds steady to its last tick, since a flicker would have to be a flicker underfoot too.
+fn draw_countdown(pen: Pen, lamp: Lamp, tick: Int) {
+  ticks_left = lamp.out_at - tick
+  if not 0 < ticks_left <= warning_ticks { return }
+  (x, y) = (lamp.beam.x, lamp.beam.top - 550)
+  pen.fill_style = iron
+  ink.disc(pen, F64(x), F64(y), 360.0)
+  pen.fill_style = Ink.of(lamp.shines(tick)).css()
+  pen.begin_path()
+  pen.move_to(x, y)
+  pen.arc(x, y, 290, tau / 4.0, tau / 4.0 + tau * F64(ticks_left) / F64(warning_ticks))
+  pen.fill()
+}
