@@ -1,0 +1,69 @@
+// The lamplighter is a ghost who knows every street. Once the player has a best run, she goes
+// another way wherever she can find one.
+import ./search { Leg }
+import ../rules/route { Track }
+import ../rules/run { Run }
+import ../rules/runner { Keys }
+import ../rules/street { Street }
+
+// She stops to look at each street lamp, which lets a player keep up with her.
+const pause_ticks = 6 * search.stride
+
+const tries_for_another_way = 2500
+const tries_for_any_way = 30_000
+
+// The search only proposes a route. It becomes a track by being played on the whole street.
+pub fn find_way(street: Street, rival: Track?) -> Track? {
+  Track.of(street, try way_home(street, Run {}, rival))
+}
+
+fn way_home(street: Street, start: Run, rival: Track?) -> List<Keys>? {
+  var run = start, route = List<Keys>()
+  for leg in legs_of(street) {
+    if leg.to <= run.corner { continue }
+    if route.size > 0 and is_at_lamp(run, leg.from) {
+      play(street, List.filled(pause_ticks, Keys {}), edit run, edit route)
+    }
+
+    other_way = if rival is some(track) { cross_apart(street, run, leg, track) } else { none }
+    keys = other_way else try search.cross(street, run, leg, tries_for_any_way)
+    play(street, keys, edit run, edit route)
+  }
+
+  route
+}
+
+fn legs_of(street: Street) -> List<Leg> {
+  stops = street.corners + [street.door.left]
+  List.filled_by(street.corners.size, i => Leg { from: stops[i], to: stops[i + 1] })
+}
+
+// She needs room to stop on the corner's paving.
+fn is_at_lamp(run: Run, corner: Int) -> Bool {
+  run.runner.body.bottom == 0 and (run.runner.x() - corner).abs() <= 1000
+}
+
+fn cross_apart(street: Street, run: Run, leg: Leg, rival: Track) -> List<Keys>? {
+  avoided_floors = floors_used(rival, leg)
+  search.cross(street, run, Leg { ..leg, avoided_floors }, tries_for_another_way)
+}
+
+fn floors_used(track: Track, leg: Leg) -> List<Int> {
+  var floors = List<Int>()
+  for pose in track.poses {
+    is_new = not floors.has(pose.body.bottom)
+    if pose.footing == :ground and leg.is_midway(pose.x()) and is_new {
+      floors.push(pose.body.bottom)
+    }
+  }
+
+  floors
+}
+
+fn play(street: Street, presses: [Keys], edit run: Run, edit route: List<Keys>) {
+  for keys in presses {
+    if run.is_home { return }
+    run.step(street, keys)
+    route.push(keys)
+  }
+}
