@@ -14,13 +14,8 @@ const tries_for_any_way = 30_000
 
 // The search only proposes a route. It becomes a track by being played on the whole street.
 pub fn find_way(street: Street, rival: Track?) -> Track? {
-  Track.of(street, try way_home(street, Run {}, rival))
-}
-
-fn way_home(street: Street, start: Run, rival: Track?) -> List<Keys>? {
-  var run = start, route = List<Keys>()
+  var run = Run {}, route = List<Keys>()
   for leg in legs_of(street) {
-    if leg.to <= run.corner { continue }
     if route.size > 0 and is_at_lamp(run, leg.from) {
       play(street, List.filled(pause_ticks, Keys {}), edit run, edit route)
     }
@@ -30,7 +25,7 @@ fn way_home(street: Street, start: Run, rival: Track?) -> List<Keys>? {
     play(street, keys, edit run, edit route)
   }
 
-  route
+  Track.of(street, route)
 }
 
 fn legs_of(street: Street) -> List<Leg> {
@@ -44,20 +39,20 @@ fn is_at_lamp(run: Run, corner: Int) -> Bool {
 }
 
 fn cross_apart(street: Street, run: Run, leg: Leg, rival: Track) -> List<Keys>? {
-  avoided_floors = floors_used(rival, leg)
-  search.cross(street, run, Leg { ..leg, avoided_floors }, tries_for_another_way)
+  avoided_floor = try main_floor(rival, leg)
+  search.cross(street, run, Leg { ..leg, avoided_floor }, tries_for_another_way)
 }
 
-fn floors_used(track: Track, leg: Leg) -> List<Int> {
-  var floors = List<Int>()
+// The height that a run spent longest standing at, between two corners.
+fn main_floor(track: Track, leg: Leg) -> Int? {
+  var ticks_at = Map<Int, Int>()
   for pose in track.poses {
-    is_new = not floors.has(pose.body.bottom)
-    if pose.footing == :ground and leg.is_midway(pose.x()) and is_new {
-      floors.push(pose.body.bottom)
+    if pose.footing == :ground and leg.is_midway(pose.x()) {
+      ticks_at.get_or_insert(pose.body.bottom, 0) += 1
     }
   }
 
-  floors
+  ticks_at.keys().max_by(floor => ticks_at.get(floor) else 0)
 }
 
 fn play(street: Street, presses: [Keys], edit run: Run, edit route: List<Keys>) {

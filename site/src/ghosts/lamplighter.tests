@@ -1,8 +1,51 @@
-import ../rules/dawn
-import ../streets/plan { street_for }
+import ../rules/dawn { second }
+import ../rules/runner { Runner, Steer }
+import ../streets/plan { Number, street_for }
 
-test "the lamplighter gets home before daybreak" {
-  number = each(1..=4)
-  track = find_way(street_for(number), none) else panic("no way was found")
-  expect track.ticks() < dawn.daybreak
+// Long after daybreak, every lamp is out and everything is solid.
+const full_day = 90 * second
+
+fn track_for(street: Street, rival: Track?) -> Track {
+  find_way(street, rival) else panic("no way was found")
+}
+
+// On street 678060, she has to stand and wait for a traffic signal.
+test "the lamplighter gets home before daybreak, and then finds another way for her rival" {
+  set_time_limit(120s)
+  street = street_for(each(1, 2, 3, 4, 5, 270_109, 678_060, 999_999))
+  rival = track_for(street, none)
+  expect rival.ticks() < dawn.daybreak
+
+  other = track_for(street, rival)
+  expect legs_of(street).count(leg => main_floor(other, leg) != main_floor(rival, leg)) >= 3
+}
+
+test "a block can be crossed promptly, whenever she comes to it" (
+  number: Number,
+  block: u8,
+  time: u8,
+) {
+  street = street_for(number)
+  legs = legs_of(street)
+  leg = legs[Int(block) % legs.size]
+  start = Run { runner: Runner(leg.from, 0), tick: Int(time) * full_day / 255, corner: leg.from }
+  keys = search.cross(street, start, leg, tries_for_any_way) else panic("no way was found")
+  expect keys.size < 10 * second
+}
+
+// She blunders about, and then stands still while dawn closes everything round her.
+test "dawn never shuts her in" (number: Number, block: u8, blunders: List<(Steer, Bool)>) {
+  street = street_for(number)
+  corner = street.corners[Int(block) % street.corners.size]
+  var run = Run { runner: Runner(corner, 0), tick: 35 * second, corner }
+  for (steer, is_jumping) in blunders {
+    for _ in 0..20 { run.step(street, Keys { steer, is_jumping }) }
+    for _ in 0..10 { run.step(street, Keys { steer: :right }) }
+  }
+
+  while run.tick < full_day and not run.is_home { run.step(street, Keys {}) }
+  if run.is_home { return }
+  legs = legs_of(street)
+  leg = legs.last_where(it => it.from <= run.runner.x()) else legs[0]
+  expect search.cross(street, run, leg, tries_for_any_way) is not none
 }

@@ -23,8 +23,8 @@ const lowest_floor = -3 * meter
 // She can't help standing on the pavement near a corner, so that's never off limits.
 pub const corner_reach = 5 * meter
 
-// A stretch of street from one corner to the next, and any floors that she mustn't stand on there.
-pub data Leg { from: Int, to: Int, avoided_floors: List<Int> = [] }
+// A stretch of street from one corner to the next, and perhaps a floor to keep off there.
+pub data Leg { from: Int, to: Int, avoided_floor: Int? = none }
 
 pub fn Leg.is_midway(self, x: Int) -> Bool { @from + corner_reach < x < @to - corner_reach }
 
@@ -40,7 +40,8 @@ pub fn cross(whole_street: Street, start: Run, leg: Leg, tries: Int) -> List<Key
     (_, at) = try frontier.pop((a, b) => a < b)
     for keys in choices {
       run = after_stride(street, nodes[at].run, keys, leg) else continue
-      if seen.has(likeness(run)) { continue }
+      is_standing_still = run.runner == nodes[at].run.runner and keys == Keys {}
+      if seen.has(likeness(run)) and not is_standing_still { continue }
       seen.add(likeness(run))
       nodes.push(Node { run, parent: at, keys })
       if has_crossed(street, run, leg) { return keys_to_last(nodes) }
@@ -67,7 +68,7 @@ fn after_stride(street: Street, before: Run, keys: Keys, leg: Leg) -> Run? {
     run.step(street, keys)
     (x, y) = (run.runner.x(), run.runner.body.bottom)
     if y < lowest_floor or not leg.from - margin < x < leg.to + margin { return none }
-    if run.runner.footing == :ground and leg.is_midway(x) and leg.avoided_floors.has(y) {
+    if run.runner.footing == :ground and leg.is_midway(x) and leg.avoided_floor == y {
       return none
     }
   }

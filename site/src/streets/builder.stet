@@ -24,13 +24,15 @@ const words: List<Text> = [
   "TACOS", "BINGO", "VINYL", "SUSHI", "PIZZA", "KINO", "TAROT", "BATHS", "CHIPS",
 ]
 
-// An early lamp goes out at about the time that a good runner gets there, so it changes her way. A
-// late one stays on until daylight has taken over, so there's always something to stand on.
-pub type Hours = early | late
+// An early lamp goes out at about the time that a good runner gets there, so it changes her way,
+// and the earliest go out as she comes up to them. A late one stays on until daylight has taken
+// over, so there's always something to stand on.
+pub type Hours = earliest | early | late
 
 pub type Builder {
   rng: random.Rng,
   origin: Int,
+  next_word: Int,
   surfaces: List<Surface> = [],
   lamps: List<Lamp> = [],
   corners: List<Int> = [],
@@ -39,7 +41,11 @@ pub type Builder {
 
 // The first block is this wide, and the corner after it is where the runner starts.
 pub fn Builder.new(seed: Int, first_width: Int) -> Builder {
-  Builder { rng: random.new(seed), origin: -first_width * meter - corner_width / 2 }
+  Builder {
+    rng: random.new(seed),
+    origin: -first_width * meter - corner_width / 2,
+    next_word: seed,
+  }
 }
 
 // Both ends are included.
@@ -92,8 +98,13 @@ pub fn Builder.sign(
   hours: Hours,
   other: Color? = none,
 ) {
-  word = words[(@lamps.size * 7 + @pick(0, 6)) % words.size]
+  word = words[@next_word % words.size]
+  @next_word += @pick(1, 3)
   @hang(:sign(word), @beam(x, height, 0, 1300, spread * meter), light, hours, other: other)
+}
+
+pub fn Builder.signal(edit self, x: Int, height: Int, spread: Int) {
+  @hang(:signal, @beam(x, height, 0, 600, spread * meter), color.red, :late, other: color.green)
 }
 
 // A lantern hangs over the middle of the meter that starts at x.
@@ -145,6 +156,7 @@ fn Builder.hang(
   other: Color? = none,
 ) {
   out_at = match hours {
+    :earliest => max(beam.x / good_pace + @pick(-4 * second, 0), 5 * second)
     :early => max(beam.x / good_pace + @pick(-3 * second, 9 * second), 5 * second)
     :late => dawn.passes(beam.bottom) + @pick(0, 2 * second)
   }

@@ -55,8 +55,8 @@ fn deal_colors(edit it: Builder) -> Scheme {
 fn yard(edit it: Builder) {
   it.front(-8, yard_width, 9)
   it.paving(0, yard_width, white)
-  it.wall(0, 0, 9, white)
-  it.sign(2, 7, 4, red.plus(blue), :late)
+  it.wall(0, 0, 6, white)
+  it.sign(3, 6, 3, red.plus(blue), :late)
 }
 
 fn home(take it: Builder) -> Street {
