@@ -1,19 +1,27 @@
-import browser
-import ./picture/camera { Camera }
-import ./picture/picture
-import ./rules/run { Run }
-import ./streets/plan
+import ./play/controls
+import ./play/game
+import ./play/timing
+import ./screens/stage { Stage }
 
-fn animate(canvas: HTMLCanvasElement) {
-  pen = canvas.get_context("2d") else return
-  (width, height) = Window.size()
-  canvas.width = width
-  canvas.height = height
-  picture.draw(pen, Camera.on(0, width, height), plan.street_for(1), Run {})
+fn key_down(event: KeyEvent) {
+  if event.ctrl or event.meta or event.alt or not game.is_playing { return }
+  button = controls.button_for(event.code) else return
+  event.prevent_default()
+  game.press(event.code, button)
 }
 
 view Page() {
-  <main class="dark">
-    <canvas role="img" aria-label="The street" on.mount={animate(element)}></canvas>
+  <main
+    id="stage"
+    class="dark"
+    tabindex="-1"
+    on.keydown={key_down(event)}
+    on.keyup={game.release(event.code)}
+  >
+    <Stage/>
+    <p role="timer">{timing.seconds(game.run.tick)}</p>
+    if game.phase is :menu | :home {
+      <button autofocus on.click={game.get_ready()}>"Run"</button>
+    }
   </main>
 }

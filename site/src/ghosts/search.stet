@@ -68,9 +68,7 @@ fn after_stride(street: Street, before: Run, keys: Keys, leg: Leg) -> Run? {
     run.step(street, keys)
     (x, y) = (run.runner.x(), run.runner.body.bottom)
     if y < lowest_floor or not leg.from - margin < x < leg.to + margin { return none }
-    if run.runner.footing == :ground and leg.is_midway(x) and leg.avoided_floor == y {
-      return none
-    }
+    if run.runner.footing == :ground and leg.is_midway(x) and leg.avoided_floor == y { return none }
   }
 
   run

@@ -1,11 +1,14 @@
 // Draws one frame, from the back to the front.
 import browser
 import ./camera { Camera }
+import ./figure { Outfit }
 import ./ink { Pen }
 import ./lamps
 import ./surfaces
 import ../rules/run { Run }
 import ../rules/street { Street }
+
+const her_outfit = Outfit { coat: "#fff8ec", skin: "#ffd2b0", scarf: "#ff9838", outline: "#1b1436" }
 
 pub fn draw(pen: Pen, camera: Camera, street: Street, run: Run) {
   scene = run.scene(street)
@@ -14,6 +17,5 @@ pub fn draw(pen: Pen, camera: Camera, street: Street, run: Run) {
   ink.fill(pen, camera.view)
   lamps.draw(pen, camera, scene)
   surfaces.draw(pen, camera, scene)
-  pen.fill_style = "white"
-  ink.fill(pen, run.runner.body)
+  figure.draw(pen, run.runner, her_outfit, run.tick)
 }

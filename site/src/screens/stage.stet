@@ -1,0 +1,42 @@
+// The canvas, and the loop that keeps the game moving.
+import browser
+import ../picture/camera { Camera }
+import ../picture/ink { Pen }
+import ../picture/picture
+import ../play/game
+import ../play/timing { Pacer }
+
+// More pixels than this cost frames, and the picture looks no better for them.
+const most_pixels = 3_000_000.0
+
+pub view Stage() {
+  <canvas role="img" aria-label="The street" on.mount={await animate(element)}></canvas>
+}
+
+fn animate(canvas: HTMLCanvasElement) {
+  pen = canvas.get_context("2d") else return
+  paint(canvas, pen)
+  var pacer = Pacer(await Window.next_frame())
+  loop {
+    now = await Window.next_frame()
+    for _ in 0..pacer.ticks_until(now) { game.tick() }
+    paint(canvas, pen)
+  }
+}
+
+fn paint(canvas: HTMLCanvasElement, pen: Pen) {
+  (width, height) = pixel_size()
+  if (canvas.width, canvas.height) != (width, height) {
+    canvas.width = width
+    canvas.height = height
+  }
+
+  picture.draw(pen, Camera.on(game.focus_x, width, height), game.street, game.run)
+}
+
+fn pixel_size() -> (Int, Int) {
+  (across, down) = Window.size()
+  (width, height) = (F64(max(across, 1)), F64(max(down, 1)))
+  ratio = min(window.device_pixel_ratio, (most_pixels / (width * height)).sqrt())
+  ((width * ratio).to_int_clamped(1, 8000), (height * ratio).to_int_clamped(1, 8000))
+}
