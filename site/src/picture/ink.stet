@@ -90,3 +90,9 @@ pub fn write(pen: Pen, text: Str, x: Int, y: Int, size: Int, room: Int = 20_000)
   pen.fill_text(text, 0, 0, room / 10)
   pen.restore()
 }
+
+// A number from 0 to 1 that looks random, but is the same in every frame.
+pub fn scatter(seed: Int, salt: Int) -> F64 {
+  wave = (F64(seed) * 12.9898 + F64(salt) * 78.233).sin() * 43_758.5453
+  wave - wave.floor()
+}

@@ -2,8 +2,10 @@
 import browser
 import ./camera { Camera }
 import ./figure { Outfit }
+import ./houses
 import ./ink { Pen }
 import ./lamps
+import ./sky
 import ./surfaces
 import ../rules/run { Run }
 import ../rules/street { Street }
@@ -13,8 +15,8 @@ const her_outfit = Outfit { coat: "#fff8ec", skin: "#ffd2b0", scarf: "#ff9838", 
 pub fn draw(pen: Pen, camera: Camera, street: Street, run: Run) {
   scene = run.scene(street)
   camera.aim(pen)
-  pen.fill_style = "#262050"
-  ink.fill(pen, camera.view)
+  sky.draw(pen, camera, run.tick)
+  houses.draw(pen, camera, street, run.tick)
   lamps.draw(pen, camera, scene)
   surfaces.draw(pen, camera, scene)
   figure.draw(pen, run.runner, her_outfit, run.tick)
