@@ -21,7 +21,7 @@ view Page() {
     <Stage/>
     <p role="timer">{timing.seconds(game.run.tick)}</p>
     if game.phase is :menu | :home {
-      <button autofocus on.click={game.get_ready()}>"Run"</button>
+      <button autofocus on.click={game.start(:ready)}>"Run"</button>
     }
   </main>
 }

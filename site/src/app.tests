@@ -1,4 +1,6 @@
 import test_tabs { TestColor, css, open_blank_tab, open_tab, role, wait }
+import ./playing { open_game, play, way_through }
+import ./rules/route
 
 with test_tabs
 
@@ -21,4 +23,14 @@ test "the clock waits for her first step" {
   tab.key_down("right")
   wait(500ms)
   expect tab.texts(role(:timer)) == ["0.50"]
+}
+
+test "a run that gets home is saved, key for key" {
+  set_time_limit(120s)
+  way = way_through(2)
+  tab = open_game("/?street=2")
+  tab.click("Run")
+  play(tab, way.route)
+  expect tab.texts(role(:timer)) == [timing.seconds(way.ticks())]
+  expect tab.stored(:local, "best-runs") == `{"routes":[[2,"` + route.spell(way.route) + `"]]}`
 }

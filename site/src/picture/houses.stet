@@ -13,6 +13,7 @@ const plasters: List<Ink> = [
   Ink { red: 66, green: 42, blue: 88 },
   Ink { red: 42, green: 50, blue: 88 },
 ]
+
 const sunlight = Ink { red: 255, green: 168, blue: 128 }
 const lamplight = Ink { red: 255, green: 208, blue: 120 }
 
@@ -49,9 +50,17 @@ fn draw_front(pen: Pen, front: Rect, plaster: Ink) {
   bay_width = (front.right - front.left) / bays
   for bay in 0..bays {
     middle = front.left + bay * bay_width + bay_width / 2
-    draw_window(pen, Rect { left: middle - 800, right: middle + 800, bottom: 500, top: 2200 }, plaster)
+    draw_window(
+      pen,
+      Rect { left: middle - 800, right: middle + 800, bottom: 500, top: 2200 },
+      plaster,
+    )
     for sill in 3700..front.top - 2000 by 2700 {
-      draw_window(pen, Rect { left: middle - 450, right: middle + 450, bottom: sill, top: sill + 1400 }, plaster)
+      draw_window(
+        pen,
+        Rect { left: middle - 450, right: middle + 450, bottom: sill, top: sill + 1400 },
+        plaster,
+      )
     }
   }
 }

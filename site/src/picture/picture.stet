@@ -1,4 +1,4 @@
-// Draws one frame, from the back to the front.
+// The picture of one frame, from the back to the front.
 import browser
 import ./camera { Camera }
 import ./figure { Outfit }
@@ -10,14 +10,25 @@ import ./surfaces
 import ../rules/run { Run }
 import ../rules/street { Street }
 
-const her_outfit = Outfit { coat: "#fff8ec", skin: "#ffd2b0", scarf: "#ff9838", outline: "#1b1436" }
+pub const her_outfit = Outfit {
+  coat: "#fff8ec",
+  skin: "#ffd2b0",
+  scarf: "#ff9838",
+  outline: "#1b1436",
+}
 
-pub fn draw(pen: Pen, camera: Camera, street: Street, run: Run) {
+pub const lamplighters_outfit = Outfit {
+  coat: "#ffd76a",
+  skin: "#fff0c4",
+  scarf: "#fff0c4",
+  outline: "#1b1436",
+}
+
+pub fn draw_street(pen: Pen, camera: Camera, street: Street, run: Run) {
   scene = run.scene(street)
   camera.aim(pen)
   sky.draw(pen, camera, run.tick)
   houses.draw(pen, camera, street, run.tick)
   lamps.draw(pen, camera, scene)
   surfaces.draw(pen, camera, scene)
-  figure.draw(pen, run.runner, her_outfit, run.tick)
 }

@@ -12,9 +12,25 @@ data Fade { night: Ink, twilight: Ink, day: Ink }
 fn rgb(red: Int, green: Int, blue: Int) -> Ink { Ink { red, green, blue } }
 
 const zenith = Fade { night: rgb(20, 17, 54), twilight: rgb(58, 54, 128), day: rgb(104, 140, 204) }
-const horizon = Fade { night: rgb(74, 42, 110), twilight: rgb(232, 112, 122), day: rgb(255, 204, 150) }
-const far_city = Fade { night: rgb(46, 33, 88), twilight: rgb(122, 72, 126), day: rgb(204, 152, 152) }
-const near_city = Fade { night: rgb(35, 28, 74), twilight: rgb(76, 52, 108), day: rgb(158, 118, 140) }
+
+const horizon = Fade {
+  night: rgb(74, 42, 110),
+  twilight: rgb(232, 112, 122),
+  day: rgb(255, 204, 150),
+}
+
+const far_city = Fade {
+  night: rgb(46, 33, 88),
+  twilight: rgb(122, 72, 126),
+  day: rgb(204, 152, 152),
+}
+
+const near_city = Fade {
+  night: rgb(35, 28, 74),
+  twilight: rgb(76, 52, 108),
+  day: rgb(158, 118, 140),
+}
+
 const vaults = Fade { night: rgb(30, 25, 62), twilight: rgb(36, 29, 70), day: rgb(74, 56, 92) }
 
 fn Fade.at(self, tick: Int) -> Ink {

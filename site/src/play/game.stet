@@ -1,31 +1,54 @@
 // The state of the game, and everything that changes it.
+import ./address
 import ./controls { Button, Controls }
+import ./rivals
+import ../rules/dawn
+import ../rules/route { Track }
 import ../rules/run { Run }
-import ../streets/plan { Number }
+import ../rules/runner { Keys }
 
-// The clock doesn't start until the first key of a run, which is what `ready` waits for.
-pub type Phase = menu | ready | running | paused | home
+// The lamplighter runs behind the menu, and in full view while the player is watching. The clock
+// doesn't start until the first key of a run, which is what `ready` waits for.
+pub type Phase = menu | watching | ready | running | paused | home
+
+// The ghosts are the ones that she raced, since a new best changes them both.
+pub data Outcome { track: Track, falls: Int, previous_best: Int?, lamplighter: Track? }
 
 pub var phase = Phase.menu
-pub var number: Number = 1
-pub live street = plan.street_for(@number)
 pub var run = Run {}
 pub var controls = Controls()
+pub var outcome: Outcome? = none
+var route: List<Keys> = []
+var ticks_at_door = 0
 
 // Where the camera is looking. It trails the runner, so that it glides back after a fall.
 pub var focus_x = 0
 
-pub fn get_ready() {
-  @run = Run {}
-  @focus_x = 0
+pub live is_playing = @phase is :ready | :running
+pub live is_showing_lamplighter = @phase is :menu | :watching
+
+// The result waits a moment, so that a last press of Space doesn't land on its button.
+pub live has_settled = @phase == :home and @ticks_at_door >= dawn.second
+
+pub fn start(next: Phase) {
+  rewind()
   @controls = Controls()
-  @phase = :ready
-  Window.focus("stage")
+  @outcome = none
+  @phase = next
+  if next != :menu { Window.focus("stage") }
 }
 
-pub fn show_menu() {
-  get_ready()
-  @phase = :menu
+fn rewind() {
+  @run = Run {}
+  @route = []
+  @ticks_at_door = 0
+  @focus_x = 0
+}
+
+task leave_with_street {
+  restart on address.number
+
+  start(:menu)
 }
 
 pub fn pause() {
@@ -36,8 +59,6 @@ pub fn resume() {
   if @phase == :paused { @phase = :running }
   Window.focus("stage")
 }
-
-pub live is_playing = @phase is :ready | :running
 
 pub fn press(source: Str, button: Button) {
   if not @is_playing { return }
@@ -57,12 +78,41 @@ task pause_when_away {
 }
 
 pub fn tick() {
-  if @phase == :running { step() }
-  if @phase != :paused { @focus_x += (@run.runner.x() - @focus_x) / 8 }
+  match @phase {
+    :menu | :watching => follow_lamplighter()
+    :running => step()
+    :home => @ticks_at_door += 1
+    :ready | :paused => return
+  }
+
+  @focus_x += (@run.runner.x() - @focus_x) / 8
 }
 
 fn step() {
   keys = @controls.next_keys()
-  @run.step(@street, keys)
-  if @run.is_home { @phase = :home }
+  @route.push(keys)
+  @run.step(address.street, keys)
+  if @run.is_home { finish() }
+}
+
+fn finish() {
+  track = Track.of(address.street, @route) else panic("a run replays as it was played")
+  lamplighter = rivals.lamplighter
+  previous_best = rivals.record(track)
+  @outcome = Outcome { track, falls: @run.falls, previous_best, lamplighter }
+  @phase = :home
+}
+
+fn follow_lamplighter() {
+  guide = rivals.lamplighter else {
+    rewind()
+    return
+  }
+
+  if guide.route.get(@run.tick) is some(keys) {
+    @run.step(address.street, keys)
+  } else {
+    @ticks_at_door += 1
+    if @ticks_at_door > 2 * dawn.second { rewind() }
+  }
 }

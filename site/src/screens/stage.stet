@@ -1,10 +1,15 @@
 // The canvas, and the loop that keeps the game moving.
 import browser
 import ../picture/camera { Camera }
+import ../picture/figure
+import ../picture/ghosts { Ghost }
 import ../picture/ink { Pen }
 import ../picture/picture
+import ../play/address
 import ../play/game
+import ../play/rivals
 import ../play/timing { Pacer }
+import ../rules/route { Track }
 
 // More pixels than this cost frames, and the picture looks no better for them.
 const most_pixels = 3_000_000.0
@@ -31,7 +36,25 @@ fn paint(canvas: HTMLCanvasElement, pen: Pen) {
     canvas.height = height
   }
 
-  picture.draw(pen, Camera.on(game.focus_x, width, height), game.street, game.run)
+  camera = Camera.on(game.focus_x, width, height)
+  picture.draw_street(pen, camera, address.street, game.run)
+  if rivals.lamplighter is some(track) { paint_ghost(pen, camera, :lamplighter, track) }
+  if rivals.best is some(track) { paint_ghost(pen, camera, :best, track) }
+  outfit = if game.is_showing_lamplighter {
+    picture.lamplighters_outfit
+  } else {
+    picture.her_outfit
+  }
+
+  figure.draw(pen, game.run.runner, outfit, game.run.tick)
+}
+
+fn paint_ghost(pen: Pen, camera: Camera, ghost: Ghost, track: Track) {
+  ghosts.draw_trail(pen, camera, ghost, track)
+
+  // When the lamplighter is the one who's running, she needs no ghost of herself.
+  if ghost == :lamplighter and game.is_showing_lamplighter { return }
+  ghosts.draw(pen, ghost, track, game.run.tick)
 }
 
 fn pixel_size() -> (Int, Int) {

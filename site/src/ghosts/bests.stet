@@ -1,0 +1,36 @@
+// The best run on each street. Only its keys are saved, and its time is how many of them there are,
+// so a best time and its ghost can't come apart.
+import json { Json }
+import ../rules/route { Track }
+import ../rules/street { Street }
+
+pub data Bests { routes: Map<Int, Text> = Map() }
+pub Bests is Json
+
+// A saved route that doesn't get home, as one that was edited by hand might not, counts as none.
+pub fn Bests.track_on(self, number: Int, street: Street) -> Track? {
+  letters = try @routes.get(number)
+  Track.of(street, try route.read_route(letters))
+}
+
+// Keeps the run if it beats the best, and returns the time that it had to beat.
+pub fn Bests.offer(edit self, number: Int, street: Street, track: Track) -> Int? {
+  claim result == (old self).track_on(number, street).map(best => best.route.size)
+
+  // A best is never replaced by a run that's slower, or only as fast.
+  claim if result is some(best) and best <= track.route.size {
+    identical(self, old self)
+  } else {
+    @routes.get(number) == route.spell(track.route)
+  }
+
+  // A run on one street never touches another's.
+  claim every other: Int {
+    other == number or @routes.get(other) == (old @routes).get(other)
+  }
+
+  to_beat = @track_on(number, street).map(best => best.route.size)
+  if to_beat is some(best) and best <= track.route.size { return best }
+  @routes[number] = route.spell(track.route)
+  to_beat
+}

@@ -1,0 +1,28 @@
+// The two ghosts of the street that's open.
+import storage
+import worker
+import ./address
+import ../ghosts/bests { Bests }
+import ../ghosts/lamplighter { find_way }
+import ../rules/route { Track }
+
+pub live saved = storage.slot("best-runs", Bests {})
+pub live best = @saved.value.track_on(address.number, address.street)
+
+// This is none for the moment that she takes to find her way.
+pub var lamplighter: Track? = none
+
+task guide_lamplighter {
+  restart on address.number, @best
+
+  @lamplighter = none
+  (street, rival) = (address.street, @best)
+  found = await worker.run(() => find_way(street, rival)) else return
+  @lamplighter = found
+}
+
+// Returns the best time from before this run, which another tab may only just have set.
+pub fn record(track: Track) -> Int? {
+  (number, street) = (address.number, address.street)
+  @saved.change(bests => bests.offer(number, street, track))
+}
