@@ -1,9 +1,28 @@
 @import "stet/look";
 
-@palette { color: #ff5c8a }
+@palette { color: #8a6cff }
 
-html { background: #100d26; }
-body { margin: 0; }
-main { position: fixed; inset: 0; overflow: hidden; }
-canvas { position: absolute; inset: 0; width: 100%; height: 100%; }
-main > :not(canvas) { position: relative; }
+:root {
+  --font-sans: ui-rounded, system-ui, sans-serif;
+  --font-heading: var(--font-sans);
+  --radius: 0.7rem;
+
+  /* These three match the figures on the canvas. */
+  --her: #ff9838;
+  --best: #a8e6ff;
+  --lamplighter: #ffd76a;
+
+  --glass: rgb(27 22 60 / 0.92);
+  --edge: rgb(255 255 255 / 0.16);
+}
+
+html, body { margin: 0; background: #100d26; overscroll-behavior: none; }
+main { position: fixed; inset: 0; overflow: hidden; outline: none; color: #fff8ec; }
+canvas { position: absolute; inset: 0; width: 100%; height: 100%; max-width: none; }
+
+button.primary { background: #ffd98c; border-color: transparent; color: #24163a; }
+button.primary:hover { background: #ffe7b4; }
+button.ghost { color: inherit; }
+
+dialog { border: 1px solid var(--edge); background: #1b163c; color: inherit; }
+dialog::backdrop { background: rgb(16 13 38 / 0.45); backdrop-filter: none; }

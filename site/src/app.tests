@@ -1,4 +1,5 @@
-import test_tabs { TestColor, css, open_blank_tab, open_tab, role, wait }
+import test_tabs { TestColor, css, open_blank_tab, role, wait }
+import ./play/timing
 import ./playing { open_game, play, way_through }
 import ./rules/route
 
@@ -8,6 +9,8 @@ test "a red awning is drawn black under the green sign, and a green one green" {
   tab = open_blank_tab()
   tab.resize(1600, 950)
   tab.visit("/")
+  tab.click("Run home")
+  wait(100ms)
 
   // A meter is 50 pixels, the start is at x = 600, and the pavement is at y = 720.
   expect tab.color_at(css("canvas"), 755.0, 630.0) == TestColor { r: 52, g: 235, b: 130, a: 255 }
@@ -15,9 +18,8 @@ test "a red awning is drawn black under the green sign, and a green one green" {
 }
 
 test "the clock waits for her first step" {
-  tab = open_tab("/")
-  tab.set_frame_rate(10)
-  tab.click("Run")
+  tab = open_game("/")
+  tab.click("Run home")
   wait(1s)
   expect tab.texts(role(:timer)) == ["0.00"]
   tab.key_down("right")
@@ -29,8 +31,74 @@ test "a run that gets home is saved, key for key" {
   set_time_limit(120s)
   way = way_through(2)
   tab = open_game("/?street=2")
-  tab.click("Run")
+  tab.click("Run home")
   play(tab, way.route)
   expect tab.texts(role(:timer)) == [timing.seconds(way.ticks())]
   expect tab.stored(:local, "best-runs") == `{"routes":[[2,"` + route.spell(way.route) + `"]]}`
+}
+
+test "a pause stops the clock, and lets go of the keys" {
+  tab = open_game("/")
+  tab.click("Run home")
+  tab.key_down("right")
+  wait(300ms)
+  tab.press(each("escape", "p"))
+  tab.key_up("right")
+  wait(2s)
+  expect tab.is_visible("Paused") and tab.texts(role(:timer)) == ["0.30"]
+
+  // She runs 2325 mm in those 18 ticks, and takes 375 mm to stop, of the 272.5 m to the door.
+  tab.press(each("escape", "p", "enter"))
+  wait(1s)
+  expect not tab.is_visible("Paused") and tab.texts(role(:timer)) == ["1.30"]
+  expect tab.attribute(css("i.her"), "style") == "left: 0.9%;"
+  expect tab.is_visible("Dawn in 59 s")
+}
+
+test "leaving the tab pauses the run, and R starts it afresh" {
+  tab = open_game("/")
+  tab.click("Run home")
+  tab.press("space")
+  wait(300ms)
+  tab.hide()
+  tab.show()
+  expect tab.is_visible("Paused")
+  tab.press("r")
+  wait(300ms)
+  expect not tab.is_visible("Paused") and tab.texts(role(:timer)) == ["0.00"]
+  tab.press("space")
+  wait(200ms)
+  expect tab.texts(role(:timer)) == ["0.20"]
+}
+
+test "a street is chosen by the arrows, by its number or by the address" {
+  tab = open_game("/?street=2")
+  expect tab.texts(css("h2")) == ["Magpie Lane"]
+  tab.click("Next street")
+  expect tab.texts(css("h2")) == ["Tinsel Street"] and tab.address() == "/?street=3"
+  tab.type("Street number", "18")
+  tab.press("enter")
+  expect tab.texts(css("h2")) == ["Lantern Walk"]
+  tab.click("Previous street")
+  tab.reload()
+  expect tab.value("Street number") == "17"
+}
+
+test "a number that's no street's is turned down" {
+  wrong = each("0", "1000000", "soon")
+  tab = open_game("/?street={wrong}")
+  expect tab.texts(css("h2")) == ["Lantern Row"]
+  tab.type("Street number", wrong)
+  tab.press("enter")
+  expect tab.texts(css("h2")) == ["Lantern Row"]
+}
+
+test "watching the lamplighter sets no best time, and the keys don't steer her" {
+  tab = open_game("/")
+  tab.click("Watch the lamplighter")
+  tab.key_down("left")
+  wait(1s)
+  expect tab.texts(role(:timer)) == ["1.00"] and tab.count(css("i.her")) == 0
+  tab.press("escape")
+  expect tab.is_visible("No best time yet")
 }

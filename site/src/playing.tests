@@ -6,11 +6,11 @@ import ./rules/route { Track }
 import ./rules/runner { Keys }
 import ./streets/plan { Number }
 
-// At ten frames a second, each frame is one of the search's strides. In a window of this size, a
-// meter is 20 pixels.
+// At ten frames a second, each frame is one of the search's strides. A narrow window has the
+// least to draw.
 pub fn open_game(address: Str) -> BrowserTab {
   tab = open_blank_tab()
-  tab.resize(960, 380)
+  tab.resize(340, 600)
   tab.set_frame_rate(10)
   tab.visit(address)
   wait(200ms)

@@ -51,13 +51,27 @@ task leave_with_street {
   start(:menu)
 }
 
+// Every key is let go, since a release that comes in a dialog or another window is never heard.
 pub fn pause() {
-  if @phase == :running { @phase = :paused }
+  if not @is_playing { return }
+  @controls = Controls()
+  @phase = :paused
 }
 
 pub fn resume() {
-  if @phase == :paused { @phase = :running }
+  if @phase != :paused { return }
+  @phase = if @run.tick == 0 { :ready } else { :running }
   Window.focus("stage")
+}
+
+// This is what Escape does.
+pub fn back_out() {
+  match @phase {
+    :running => pause()
+    :paused => resume()
+    :ready | :watching | :home => start(:menu)
+    :menu => return
+  }
 }
 
 pub fn press(source: Str, button: Button) {
@@ -68,17 +82,16 @@ pub fn press(source: Str, button: Button) {
 
 pub fn release(source: Str) { @controls.release(source) }
 
-// A key that's let go in another window is never reported.
 task pause_when_away {
   loop {
     await Window.wait_for(["blur", "visibilitychange"])
-    @controls = Controls()
-    pause()
+    if @phase == :running { pause() }
   }
 }
 
 pub fn tick() {
   match @phase {
+    :menu if Window.matches_media("(prefers-reduced-motion: reduce)") => return
     :menu | :watching => follow_lamplighter()
     :running => step()
     :home => @ticks_at_door += 1

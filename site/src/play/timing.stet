@@ -1,4 +1,4 @@
-import ../rules/dawn { second }
+import ../rules/dawn { daybreak, second }
 
 const tick_ms = 1000.0 / F64(second)
 
@@ -23,6 +23,19 @@ pub fn Pacer.ticks_until(edit self, now: F64) -> Int {
 pub fn seconds(ticks: Int) -> Text {
   hundredths = ticks * 100 / second
   "{hundredths / 100}.{(hundredths % 100).zero_pad(2)}"
+}
+
+pub fn until_daybreak(tick: Int) -> Text {
+  if tick > daybreak { return "Daylight" }
+  "Dawn in {(daybreak - tick).ceil_div(second)} s"
+}
+
+test until_daybreak {
+  0    => "Dawn in 60 s"
+  59   => "Dawn in 60 s"
+  60   => "Dawn in 59 s"
+  3599 => "Dawn in 1 s"
+  3601 => "Daylight"
 }
 
 test seconds {

@@ -7,6 +7,7 @@ import ../picture/ink { Pen }
 import ../picture/picture
 import ../play/address
 import ../play/game
+import ../play/preferences
 import ../play/rivals
 import ../play/timing { Pacer }
 import ../rules/route { Track }
@@ -50,11 +51,10 @@ fn paint(canvas: HTMLCanvasElement, pen: Pen) {
 }
 
 fn paint_ghost(pen: Pen, camera: Camera, ghost: Ghost, track: Track) {
-  ghosts.draw_trail(pen, camera, ghost, track)
-
   // When the lamplighter is the one who's running, she needs no ghost of herself.
-  if ghost == :lamplighter and game.is_showing_lamplighter { return }
-  ghosts.draw(pen, ghost, track, game.run.tick)
+  is_running = ghost == :lamplighter and game.is_showing_lamplighter
+  if preferences.shows_ghosts or is_running { ghosts.draw_trail(pen, camera, ghost, track) }
+  if preferences.shows_ghosts and not is_running { ghosts.draw(pen, ghost, track, game.run.tick) }
 }
 
 fn pixel_size() -> (Int, Int) {

@@ -1,11 +1,21 @@
 // Makes the street that has a given number. A change to what this gives for a number would spoil
 // every best time that people have saved for it.
+import time
 import ./blocks { Block, Scheme }
 import ./builder { Builder }
 import ../rules/color { blue, green, red, white, yellow }
 import ../rules/street { Street }
 
 pub type Number = Int where 1 <= it <= 999_999, "Streets are numbered from 1 to 999999."
+
+pub fn after(number: Number) -> Number { Number.of(number + 1) else 1 }
+
+pub fn before(number: Number) -> Number { Number.of(number - 1) else 999_999 }
+
+// Everyone gets the same street on the same date. On 9 January 2027 it's 270109.
+pub fn number_for(date: time.Date) -> Number {
+  Int(date.year).floor_mod(100) * 10_000 + Int(date.month) * 100 + Int(date.day)
+}
 
 const block_count = 11
 const yard_width = 6

@@ -36,3 +36,6 @@ test "lamps go out both before and after daybreak, and all of them in the end" (
   expect lamps.count(lamp => lamp.out_at < dawn.daybreak) >= 8
   expect lamps.all(lamp => 5 * dawn.second <= lamp.out_at < 90 * dawn.second)
 }
+
+expect after(999_999) == 1 and before(1) == 999_999 and after(7) == 8 and before(7) == 6
+expect time.Date.of(2027, 1, 9).map(date => number_for(date)) == 270_109

@@ -1,0 +1,39 @@
+// What each key does. A dialog keeps its keys to itself, so each one passes them on to here.
+import widgets/shortcuts { Command }
+import ./controls
+import ./game
+import ./preferences
+
+pub type Shortcut = restart | pause | ghosts
+
+pub const commands: List<Command<Shortcut>> = [
+  Command { id: :restart, label: "Start the run again", keys: "r" },
+  Command { id: :pause, label: "Pause, or go on", keys: "p" },
+  Command { id: :ghosts, label: "Show or hide the ghosts", keys: "g" },
+]
+
+var listener = shortcuts.Listener()
+
+pub fn key_down(event: KeyEvent) {
+  if event.in_text_field or event.ctrl or event.meta or event.alt { return }
+  if game.is_playing and controls.button_for(event.code) is some(button) {
+    event.prevent_default()
+    game.press(event.code, button)
+  } else if event.repeat and event.key != "Tab" {
+    // A key that's still down from the run mustn't press the button that has just appeared.
+    event.prevent_default()
+  } else if event.key == "Escape" {
+    event.prevent_default()
+    game.back_out()
+  } else if @listener.press(event, commands) is some(shortcut) {
+    obey(shortcut)
+  }
+}
+
+fn obey(shortcut: Shortcut) {
+  match shortcut {
+    :restart => game.start(:ready)
+    :pause => if game.phase == :paused { game.resume() } else { game.pause() }
+    :ghosts => preferences.toggle_ghosts()
+  }
+}

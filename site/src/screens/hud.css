@@ -1,0 +1,30 @@
+.hud {
+  position: absolute; inset: 0 0 auto;
+  display: grid; grid-template-columns: 1fr auto 1fr; gap: 0.25rem 1rem; align-items: start;
+  padding: clamp(0.3rem, 1.6vh, 1rem) 1rem 1.5rem;
+  background: linear-gradient(rgb(16 13 38 / 0.6), transparent);
+  text-shadow: 0 1px 4px rgb(16 13 38 / 0.8);
+}
+.hud p, h1 { margin: 0; }
+h1 { font-size: 1.1rem; }
+h1 small { font-weight: 400; color: inherit; opacity: 0.8; white-space: nowrap; }
+p.best { color: var(--best); font-size: 0.9rem; }
+.tools { display: flex; gap: 0.4rem; justify-content: end; text-shadow: none; }
+
+.clock { width: min(24rem, 32vw); text-align: center; font-variant-numeric: tabular-nums; }
+[role=timer] { font-size: clamp(1.2rem, 4.5vh, 2.4rem); font-weight: 800; line-height: 1.1; }
+.dawn { color: var(--lamplighter); font-size: 0.85rem; }
+
+.progress { position: relative; height: 2px; margin-block: 0.45rem; background: rgb(255 255 255 / 0.35); }
+.progress i { position: absolute; top: 1px; width: 8px; height: 8px; border-radius: 50%; translate: -50% -50%; }
+i.best { background: var(--best); }
+i.lamplighter { background: var(--lamplighter); }
+.progress i.her { width: 12px; height: 12px; background: var(--her); }
+
+.paused { display: grid; gap: 0.6rem; width: 17rem; }
+.paused > * { margin: 0; }
+
+@media (max-width: 600px) {
+  .hud { grid-template-columns: 1fr auto; }
+  .clock { grid-area: 2 / 1 / auto / -1; width: 100%; }
+}

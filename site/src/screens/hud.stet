@@ -1,0 +1,81 @@
+// What's shown over the street during a run.
+import icons { Icon }
+import widgets/dialog
+import ../play/address
+import ../play/game
+import ../play/keyboard
+import ../play/preferences
+import ../play/rivals
+import ../play/timing
+import ../streets/plan
+
+pub view Hud() {
+  <header class="hud">
+    <div class="where">
+      <h1>"{plan.name_of(address.number)} " <small>"No. {address.number}"</small></h1>
+      if rivals.best is some(best) {
+        <p class="best">"Your best: {timing.seconds(best.ticks())} s"</p>
+      }
+    </div>
+    <div class="clock">
+      <p role="timer">{timing.seconds(game.run.tick)}</p>
+      <Progress/>
+      <p class="dawn">{timing.until_daybreak(game.run.tick)}</p>
+    </div>
+    <div class="tools">
+      if game.phase == :watching {
+        <button on.click={game.start(:menu)}>"Back"</button>
+        <button class="primary" on.click={game.start(:ready)}>"Your turn"</button>
+      } else {
+        <button class="ghost icon" aria-label="Start again" on.click={game.start(:ready)}>
+          <Icon name={icons.rotate_ccw}/>
+        </button>
+        <button class="ghost icon" aria-label="Pause" on.click={game.pause()}>
+          <Icon name={icons.pause}/>
+        </button>
+      }
+    </div>
+  </header>
+}
+
+// The whole street in a line, with a dot for each runner.
+view Progress() {
+  <div class="progress" aria-hidden="true">
+    if preferences.shows_ghosts and rivals.best is some(track) {
+      <i class="best" style.left="{percent_home(track.pose_at(game.run.tick).x())}%"></i>
+    }
+    if (preferences.shows_ghosts or game.phase == :watching) and rivals.lamplighter is some(track) {
+      <i class="lamplighter" style.left="{percent_home(track.pose_at(game.run.tick).x())}%"></i>
+    }
+    if game.phase != :watching {
+      <i class="her" style.left="{percent_home(game.run.runner.x())}%"></i>
+    }
+  </div>
+}
+
+fn percent_home(x: Int) -> F64 {
+  F64((x * 1000 / address.street.door.left).clamp(0, 1000)) / 10.0
+}
+
+pub view Paused() {
+  <dialog.Dialog
+    class="paused"
+    aria-label="Paused"
+    on.close={game.resume()}
+    on.keydown={keyboard.key_down(event)}
+  >
+    <h2>"Paused"</h2>
+    <button class="primary" autofocus on.click={game.resume()}>"Go on"</button>
+    <button on.click={game.start(:ready)}>"Start over"</button>
+    <button on.click={game.start(:menu)}>"Choose a street"</button>
+    <label>
+      <input
+        type="checkbox"
+        role="switch"
+        checked={preferences.shows_ghosts}
+        on.change={preferences.toggle_ghosts()}
+      />
+      "Ghosts"
+    </label>
+  </dialog.Dialog>
+}

@@ -1,0 +1,81 @@
+// The title is in the sky and the choices are under the pavement, which leaves the street in view.
+import icons { Icon }
+import ../play/address
+import ../play/game
+import ../play/rivals
+import ../play/timing
+import ../streets/plan
+
+pub view Menu() {
+  <div class="menu">
+    <header>
+      <h1>
+        <span class="red">"Last"</span>" "
+        <span class="green">"Colors"</span>" "
+        <span class="blue">"Before"</span>" "
+        <span class="gold">"Dawn"</span>
+      </h1>
+      <p>
+        "Paint is solid only under light that it can reflect. Anything black, you fall through."
+      </p>
+    </header>
+    <footer>
+      <div class="choices">
+        <StreetPicker/>
+        <button class="primary run" autofocus on.click={game.start(:ready)}>
+          "Run home"<Icon name={icons.arrow_right}/>
+        </button>
+      </div>
+      <nav>
+        <button
+          class="ghost"
+          disabled={rivals.lamplighter is none}
+          on.click={game.start(:watching)}
+        >
+          <Icon name={icons.eye}/>"Watch the lamplighter"
+        </button>
+        <button class="ghost" on.click={address.go_to_tonight()}>
+          <Icon name={icons.moon_star}/>"Tonight's street"
+        </button>
+      </nav>
+    </footer>
+  </div>
+}
+
+view StreetPicker() {
+  <div class="picker">
+    <button
+      class="ghost icon"
+      aria-label="Previous street"
+      on.click={address.go_to(plan.before(address.number))}
+    >
+      <Icon name={icons.chevron_left}/>
+    </button>
+    <label>
+      "No."
+      <input
+        aria-label="Street number"
+        inputmode="numeric"
+        value={address.number}
+        on.change={address.go_to(value)}
+      />
+    </label>
+    <div class="plate">
+      <h2>{plan.name_of(address.number)}</h2>
+      <p class="best">
+        if rivals.best is some(best) {
+          "Your best: {timing.seconds(best.ticks())} s"
+        } else {
+          "No best time yet"
+        }
+      </p>
+    </div>
+    <button
+      class="ghost icon"
+      aria-label="Next street"
+      on.click={address.go_to(plan.after(address.number))}
+    >
+      <Icon name={icons.chevron_right}/>
+    </button>
+  </div>
+}
