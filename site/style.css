@@ -13,6 +13,7 @@
   --lamplighter: #ffd76a;
 
   --glass: rgb(27 22 60 / 0.92);
+  --secondary: #352d66;
   --edge: rgb(255 255 255 / 0.16);
 }
 

@@ -2,6 +2,7 @@ import ./play/game
 import ./play/keyboard
 import ./screens/hud { Hud, Paused }
 import ./screens/menu { Menu }
+import ./screens/result { Result }
 import ./screens/stage { Stage }
 
 view Page() {
@@ -15,5 +16,6 @@ view Page() {
     <Stage/>
     if game.phase == :menu { <Menu/> } else { <Hud/> }
     if game.phase == :paused { <Paused/> }
+    if game.has_settled and game.outcome is some(outcome) { <Result outcome={outcome}/> }
   </main>
 }

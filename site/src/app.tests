@@ -1,7 +1,5 @@
 import test_tabs { TestColor, css, open_blank_tab, role, wait }
-import ./play/timing
-import ./playing { open_game, play, way_through }
-import ./rules/route
+import ./playing { open_game, play, save_route, saved_text, slower_way, way_through }
 
 with test_tabs
 
@@ -27,14 +25,41 @@ test "the clock waits for her first step" {
   expect tab.texts(role(:timer)) == ["0.50"]
 }
 
-test "a run that gets home is saved, key for key" {
-  set_time_limit(120s)
+// The two ways take 2610 and 3001 ticks. If those change, so has the street or the running, and
+// that would spoil the best times that people have saved.
+test "a faster run is announced, saved key for key, and is there after a reload" {
+  set_time_limit(240s)
   way = way_through(2)
+  slower = slower_way(2)
   tab = open_game("/?street=2")
+  save_route(tab, 2, slower.route)
+  expect tab.is_visible("Your best: 50.01 s")
   tab.click("Run home")
   play(tab, way.route)
-  expect tab.texts(role(:timer)) == [timing.seconds(way.ticks())]
-  expect tab.stored(:local, "best-runs") == `{"routes":[[2,"` + route.spell(way.route) + `"]]}`
+
+  // Space is still going down as she arrives, and mustn't start another run.
+  tab.key_down("space")
+  wait(1200ms)
+  tab.key_repeat("space")
+  tab.key_up("space")
+  expect tab.is_visible("Home before dawn")
+  expect tab.texts(css(".time")) == ["43.50 s"]
+  expect tab.texts(css(".verdicts li"))
+    == ["A new best, by 6.51 s", "Level with the lamplighter", "No falls"]
+  expect tab.attribute(css("path.her"), "d")?.starts_with("M0 700 25 700 75 700") == true
+  expect tab.stored(:local, "best-runs") == saved_text(2, way.route)
+
+  tab.click("Next street")
+  expect tab.is_visible("No best time yet")
+  tab.visit("/?street=2")
+  expect tab.is_visible("Your best: 43.50 s")
+}
+
+test "a saved run that doesn't get home is no best time" {
+  tab = open_game("/")
+  tab.store(:local, "best-runs", each(`{"routes":[[1,"rrr"]]}`, "not JSON"))
+  tab.reload()
+  expect tab.is_visible("No best time yet")
 }
 
 test "a pause stops the clock, and lets go of the keys" {

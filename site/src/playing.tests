@@ -40,3 +40,18 @@ fn key_names(keys: Keys) -> List<Text> {
   if keys.is_jumping { names.push("space") }
   names
 }
+
+pub fn slower_way(number: Number) -> Track {
+  lamplighter.find_way(plan.street_for(number), way_through(number))
+    else panic("there's another way")
+}
+
+pub fn saved_text(number: Number, keys: [Keys]) -> Text {
+  `{"routes":[[` + "{number},\"{route.spell(keys)}\"" + "]]}"
+}
+
+// The page hears this as another tab's save.
+pub fn save_route(tab: BrowserTab, number: Number, keys: [Keys]) {
+  tab.store(:local, "best-runs", saved_text(number, keys))
+  wait(200ms)
+}

@@ -9,20 +9,21 @@ pub table Ghost | label: Str    | tint: Literal {
   lamplighter   | "lamplighter" | "#ffd76a"
 }
 
-// There's a dot for each of these ticks, so they bunch up where a ghost slows down.
-const ticks_per_dot = 4
-
 pub fn draw_trail(pen: Pen, camera: Camera, ghost: Ghost, track: Track) {
-  pen.global_alpha = 0.55
-  pen.fill_style = ghost.tint
+  pen.global_alpha = 0.4
+  pen.stroke_style = ghost.tint
+  pen.line_width = 40
   pen.begin_path()
-  for tick in 0..track.ticks() by ticks_per_dot {
-    pose = track.poses[tick]
-    if not camera.sees(pose.body.left, pose.body.right) { continue }
-    pen.round_rect(pose.x() - 45, pose.body.bottom + 650, 90, 90, 45)
+  for stroke in track.strokes() {
+    var is_drawing = false
+    for (x, y) in stroke {
+      is_seen = camera.sees(x - 500, x + 500)
+      if is_seen and is_drawing { pen.line_to(x, y) } else if is_seen { pen.move_to(x, y) }
+      is_drawing = is_seen
+    }
   }
 
-  pen.fill()
+  pen.stroke()
   pen.global_alpha = 1
 }
 

@@ -19,11 +19,12 @@ pub fn Pacer.ticks_until(edit self, now: F64) -> Int {
   ticks
 }
 
-// Gives seconds and hundredths. Times that differ by a tick never read the same.
-pub fn seconds(ticks: Int) -> Text {
-  hundredths = ticks * 100 / second
-  "{hundredths / 100}.{(hundredths % 100).zero_pad(2)}"
-}
+// Times that differ by a tick never read the same.
+pub fn hundredths(ticks: Int) -> Int { ticks * 100 / second }
+
+pub fn decimal(count: Int) -> Text { "{count / 100}.{(count % 100).zero_pad(2)}" }
+
+pub fn seconds(ticks: Int) -> Text { decimal(hundredths(ticks)) }
 
 pub fn until_daybreak(tick: Int) -> Text {
   if tick > daybreak { return "Daylight" }

@@ -1,5 +1,6 @@
 // A route is the keys that were held in each tick of a run. Playing them again gives the same run,
 // so a ghost obeys the light just as the player did.
+import ./rect { meter }
 import ./run { Run }
 import ./runner { Keys, Runner }
 import ./street { Street }
@@ -30,6 +31,17 @@ pub fn Track.ticks(self) -> Int { @route.size }
 
 // A ghost that has got home stays at the door.
 pub fn Track.pose_at(self, tick: Int) -> Runner { @poses[tick.clamp(0, @route.size)] }
+
+// The line that her middle draws. It's in several strokes if a fall put her back at a corner.
+pub fn Track.strokes(self) -> List<List<(Int, Int)>> {
+  var strokes = List<List<(Int, Int)>>()
+  for tick, pose in @poses {
+    if tick == 0 or pose.body.bottom - @poses[tick - 1].body.bottom > meter { strokes.push([]) }
+    strokes[strokes.size - 1].push((pose.x(), pose.body.bottom + runner.height / 2))
+  }
+
+  strokes
+}
 
 // A route is saved with a letter for each tick, which is a capital while jump is held.
 table letter_for(steer: runner.Steer, is_jumping: Bool) -> u8 {

@@ -41,3 +41,16 @@ test "a route reads back as it was spelled" (route: List<Keys>) {
 
 expect spell([run_right, Keys { steer: :left, is_jumping: true }, Keys {}]) == "rLs"
 expect read_route("rr?") is none
+
+test "a track's line breaks where she was put back" {
+  street = Street { ..short_street(8000), corners: [] }
+  var run = Run {}, keys = List<Keys>()
+  while not run.is_home {
+    keys.push(if run.falls == 0 { Keys { steer: :left } } else { run_right })
+    run.step(street, keys[keys.size - 1])
+  }
+
+  strokes = Track.of(street, keys)?.strokes() else []
+  expect strokes.map(stroke => stroke[0]) == [(0, 700), (0, 700)]
+  expect strokes[1].size == 55 and strokes[1].last() == (7725, 700)
+}
