@@ -127,3 +127,31 @@ test "watching the lamplighter sets no best time, and the keys don't steer her" 
   tab.press("escape")
   expect tab.is_visible("No best time yet")
 }
+
+test "a first fall is explained, and puts her back at the start with the clock running" {
+  tab = open_game("/")
+  tab.click("Run home")
+  expect tab.has_text(role(:status), "The clock starts when you move.")
+  tab.key_down("right")
+  wait(900ms)
+  tab.key_up("right")
+  wait(1s)
+  expect tab.texts(role(:status)) == ["Black things can't hold you. A fall only costs time."]
+  expect tab.attribute(css("i.her"), "style") == "left: 0%;" and tab.texts(role(:timer)) == ["1.90"]
+}
+
+test "the ghosts and the sound stay switched off after a reload" {
+  tab = open_game("/")
+  tab.click("Run home")
+  expect tab.count(css("i.lamplighter")) == 1
+  tab.press("g")
+  tab.press("m")
+  tab.reload()
+  wait(200ms)
+  tab.click("Run home")
+  tab.click("Pause")
+  expect tab.count(css("i.lamplighter")) == 0
+  expect not tab.is_checked("Ghosts") and not tab.is_checked("Sound")
+  tab.click("Ghosts")
+  expect tab.count(css("i.lamplighter")) == 1
+}

@@ -1,7 +1,11 @@
 // The state of the game, and everything that changes it.
 import ./address
 import ./controls { Button, Controls }
+import ./cues
+import ./hints { Hints }
+import ./preferences
 import ./rivals
+import ./sound
 import ../rules/dawn
 import ../rules/route { Track }
 import ../rules/run { Run }
@@ -18,6 +22,7 @@ pub var phase = Phase.menu
 pub var run = Run {}
 pub var controls = Controls()
 pub var outcome: Outcome? = none
+pub var hints = Hints()
 var route: List<Keys> = []
 var ticks_at_door = 0
 
@@ -33,6 +38,7 @@ pub live has_settled = @phase == :home and @ticks_at_door >= dawn.second
 pub fn start(next: Phase) {
   rewind()
   @controls = Controls()
+  @hints = Hints()
   @outcome = none
   @phase = next
   if next != :menu { Window.focus("stage") }
@@ -104,7 +110,13 @@ pub fn tick() {
 fn step() {
   keys = @controls.next_keys()
   @route.push(keys)
+  before = @run
   @run.step(address.street, keys)
+  for cue in cues.between(address.street, before, @run) {
+    @hints.notice(cue, @run.tick)
+    if preferences.plays_sound { sound.play(cue) }
+  }
+
   if @run.is_home { finish() }
 }
 

@@ -4,12 +4,13 @@ import ./controls
 import ./game
 import ./preferences
 
-pub type Shortcut = restart | pause | ghosts
+pub type Shortcut = restart | pause | ghosts | sound
 
 pub const commands: List<Command<Shortcut>> = [
   Command { id: :restart, label: "Start the run again", keys: "r" },
   Command { id: :pause, label: "Pause, or go on", keys: "p" },
   Command { id: :ghosts, label: "Show or hide the ghosts", keys: "g" },
+  Command { id: :sound, label: "Turn the sound on or off", keys: "m" },
 ]
 
 var listener = shortcuts.Listener()
@@ -35,5 +36,6 @@ fn obey(shortcut: Shortcut) {
     :restart => game.start(:ready)
     :pause => if game.phase == :paused { game.resume() } else { game.pause() }
     :ghosts => preferences.toggle_ghosts()
+    :sound => preferences.toggle_sound()
   }
 }

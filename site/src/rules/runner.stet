@@ -13,7 +13,7 @@ const gravity = 15
 const fastest_fall = 340
 const fastest_wall_slide = 70
 const jump_speed = 325
-const wall_jump_speed = 295
+pub const wall_jump_speed = 295
 
 // She rises no faster than this once the jump key is let go, so a tap makes a hop.
 const hop_speed = 140

@@ -21,6 +21,10 @@ i.best { background: var(--best); }
 i.lamplighter { background: var(--lamplighter); }
 .progress i.her { width: 12px; height: 12px; background: var(--her); }
 
+.advice { position: absolute; inset: auto 1rem 1.2vh; text-align: center; pointer-events: none; }
+.advice p { display: inline-block; margin: 0; padding: 0.3em 1em; border-radius: 1em; background: var(--glass); font-size: clamp(0.8rem, 2.1vh, 1.1rem); }
+kbd { color: inherit; }
+
 .paused { display: grid; gap: 0.6rem; width: 17rem; }
 .paused > * { margin: 0; }
 

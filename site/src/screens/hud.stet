@@ -36,6 +36,29 @@ pub view Hud() {
       }
     </div>
   </header>
+  <Advice/>
+}
+
+view Advice() {
+  live is_new_here = rivals.saved.value.routes.size == 0
+  live hint = game.hints.current(game.run.tick)
+
+  <div class="advice" role="status">
+    if game.phase == :ready {
+      <p>
+        <span class="keys">
+          <kbd>"←"</kbd>" "
+          <kbd>"→"</kbd>
+          " to run, and "
+          <kbd>"Space"</kbd>
+          " to jump, off walls too. "
+        </span>
+        "The clock starts when you move."
+      </p>
+    } else if game.phase == :running and @is_new_here and @hint is some(hint) {
+      <p>{hint.words}</p>
+    }
+  </div>
 }
 
 // The whole street in a line, with a dot for each runner.
@@ -76,6 +99,15 @@ pub view Paused() {
         on.change={preferences.toggle_ghosts()}
       />
       "Ghosts"
+    </label>
+    <label>
+      <input
+        type="checkbox"
+        role="switch"
+        checked={preferences.plays_sound}
+        on.change={preferences.toggle_sound()}
+      />
+      "Sound"
     </label>
   </dialog.Dialog>
 }

@@ -1,0 +1,51 @@
+// One line of advice at a time, for someone who has yet to get home. Each is given once in a run.
+import ./cues { Cue }
+import ../rules/dawn
+
+pub table Hint | words: Str {
+  falling      | "Black things can't hold you. A fall only costs time."
+  climbing     | "Jump again while you're against a wall, and again, to climb it."
+  lamps        | "The lamps are going out. A crawling outline is about to change."
+  waiting      | "Nothing turns solid until you're clear of it."
+  daylight     | "In daylight everything is solid. If a shutter has closed, go over the top."
+}
+
+const shown_for = 5 * dawn.second
+
+// A hint gets this long to be read before another may replace it.
+const read_for = 3 * dawn.second
+
+pub type Hints { given: List<Hint> = [], given_at: Int = 0 }
+
+pub fn Hints.new() -> Hints { Hints {} }
+
+pub fn Hints.notice(edit self, cue: Cue, tick: Int) {
+  hint: Hint = match cue {
+    :fell => :falling
+    :met_wall => :climbing
+    :lamp_out(_) => :lamps
+    :held_back => :waiting
+    :daybreak => :daylight
+    :jumped | :kicked_off | :landed | :got_home => return
+  }
+
+  if @given.has(hint) or (@given.size > 0 and tick < @given_at + read_for) { return }
+  @given.push(hint)
+  @given_at = tick
+}
+
+pub fn Hints.current(self, tick: Int) -> Hint? {
+  if tick < @given_at + shown_for { @given.last() } else { none }
+}
+
+test "a hint is given once, has time to be read, and then goes" {
+  var hints = Hints()
+  expect hints.current(0) is none
+  hints.notice(:fell, 100)
+  hints.notice(:met_wall, 279)
+  expect hints.current(399) == :falling and hints.current(400) is none
+  hints.notice(:fell, 500)
+  expect hints.current(500) is none
+  hints.notice(:met_wall, 500)
+  expect hints.current(500) == :climbing
+}
