@@ -4,17 +4,23 @@ import ./screens/hud { Hud, Paused }
 import ./screens/menu { Menu }
 import ./screens/result { Result }
 import ./screens/stage { Stage }
+import ./screens/touch
 
 view Page() {
   <main
     id="stage"
     class="dark"
     tabindex="-1"
-    on.keydown={keyboard.key_down(event)}
+    on.pointerdown={touch.notice_pointer(event)}
+    on.keydown={
+      touch.notice_key(event)
+      keyboard.key_down(event)
+    }
     on.keyup={game.release(event.code)}
   >
     <Stage/>
     if game.phase == :menu { <Menu/> } else { <Hud/> }
+    if touch.is_in_use and game.is_playing { <touch.Pads/> }
     if game.phase == :paused { <Paused/> }
     if game.has_settled and game.outcome is some(outcome) { <Result outcome={outcome}/> }
   </main>

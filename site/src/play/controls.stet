@@ -30,6 +30,8 @@ pub fn Controls.press(edit self, source: Str, button: Button) {
 
 pub fn Controls.release(edit self, source: Str) { @holds.retain(hold => hold.source != source) }
 
+pub fn Controls.is_down(self, source: Str) -> Bool { @holds.any(hold => hold.source == source) }
+
 pub fn Controls.is_held(self, button: Button) -> Bool { @holds.any(hold => hold.button == button) }
 
 // A press of jump always shows as a tick without it and then a tick with it, even if the key went

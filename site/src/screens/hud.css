@@ -23,6 +23,8 @@ i.lamplighter { background: var(--lamplighter); }
 
 .advice { position: absolute; inset: auto 1rem 1.2vh; text-align: center; pointer-events: none; }
 .advice p { display: inline-block; margin: 0; padding: 0.3em 1em; border-radius: 1em; background: var(--glass); font-size: clamp(0.8rem, 2.1vh, 1.1rem); }
+.advice.above-thumbs { inset-inline: 12rem; }
+@media (orientation: portrait) { .advice.above-thumbs { inset: auto 1rem 10rem; } }
 kbd { color: inherit; }
 
 .paused { display: grid; gap: 0.6rem; width: 17rem; }

@@ -8,6 +8,7 @@ import ../play/preferences
 import ../play/rivals
 import ../play/timing
 import ../streets/plan
+import ./touch
 
 pub view Hud() {
   <header class="hud">
@@ -43,16 +44,16 @@ view Advice() {
   live is_new_here = rivals.saved.value.routes.size == 0
   live hint = game.hints.current(game.run.tick)
 
-  <div class="advice" role="status">
+  <div class="advice" class.above-thumbs={touch.is_in_use} role="status">
     if game.phase == :ready {
       <p>
-        <span class="keys">
+        if not touch.is_in_use {
           <kbd>"←"</kbd>" "
           <kbd>"→"</kbd>
           " to run, and "
           <kbd>"Space"</kbd>
           " to jump, off walls too. "
-        </span>
+        }
         "The clock starts when you move."
       </p>
     } else if game.phase == :running and @is_new_here and @hint is some(hint) {

@@ -41,9 +41,11 @@ footer {
 .best { margin: 0; font-size: 0.85rem; color: var(--best); }
 
 @media (max-width: 480px) {
-  .run { width: 100%; }
+  footer { grid-template-columns: minmax(0, 1fr); }
+  .choices, .run, .picker { width: 100%; }
   .picker { gap: 0.3rem; }
-  .picker input { width: 4.2rem; }
-  .plate { width: 8.75rem; }
+  .picker label { font-size: 0; gap: 0; }
+  .picker input { width: 4.2rem; font-size: 1rem; }
+  .plate { flex: 1; width: 0; }
   .plate h2 { white-space: normal; }
 }

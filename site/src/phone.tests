@@ -1,0 +1,49 @@
+import test_tabs { BrowserTab, css, open_blank_tab, role, wait }
+
+with test_tabs
+
+fn open_phone(width: Int, height: Int) -> BrowserTab {
+  tab = open_blank_tab()
+  tab.add_touch_screen()
+  tab.resize(width, height)
+  tab.set_frame_rate(10)
+  tab.visit("/")
+  wait(200ms)
+  tab
+}
+
+test "one thumb slides from left to right while the other jumps" {
+  tab = open_phone(360, 700)
+  tab.tap("Run home")
+  tab.finger_down(css(".steer"), 40.0, 70.0)
+  expect tab.count(css(".steer span:first-child.held")) == 1
+  tab.finger_move(css(".steer"), 150.0, 70.0)
+  tab.finger_down(css(".jump"), 50.0, 70.0, finger: 2)
+  expect tab.count(css(".steer span:last-child.held")) == 1 and tab.count(css(".held")) == 2
+
+  // In the air she gains 16 mm a tick, so in 18 ticks she covers 2.1 m of the 272.5 m.
+  wait(300ms)
+  expect tab.attribute(css("i.her"), "style") == "left: 0.7%;"
+  tab.finger_up(finger: 2)
+  expect tab.count(css(".held")) == 1
+  tab.cancel_touch()
+  expect tab.count(css(".held")) == 0
+}
+
+test "the pads are only there for fingers" {
+  tab = open_phone(360, 700)
+  tab.tap("Run home")
+  expect tab.count(css(".pads")) == 1
+  tab.press("right")
+  expect tab.count(css(".pads")) == 0
+}
+
+test "every control of the menu is on a small screen, whichever way up it is" {
+  (width, height) = each((320, 568), (667, 340))
+  tab = open_phone(width, height)
+  title = tab.bounding_box(css(".menu header p"))
+  for box in tab.bounding_boxes(role(:button)) {
+    expect 0.0 <= box.x and box.x + box.width <= F64(width)
+    expect title.y + title.height <= box.y and box.y + box.height <= F64(height)
+  }
+}
