@@ -20,8 +20,8 @@ html, body { margin: 0; background: #100d26; overscroll-behavior: none; }
 main { position: fixed; inset: 0; overflow: hidden; outline: none; color: #fff8ec; }
 canvas { position: absolute; inset: 0; width: 100%; height: 100%; max-width: none; }
 
-button:not(.ghost, .primary) { background: #352d66; border-color: transparent; }
-button:not(.ghost, .primary):hover { background: #453b82; }
+button:not(.ghost, .primary, .link, th *) { background: #352d66; border-color: transparent; }
+button:not(.ghost, .primary, .link, th *):hover { background: #453b82; }
 button.primary { background: #ffd98c; border-color: transparent; color: #24163a; }
 button.primary:hover { background: #ffe7b4; }
 button.ghost { color: inherit; }

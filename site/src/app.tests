@@ -1,5 +1,7 @@
 import test_tabs { TestColor, css, open_blank_tab, role, wait }
+import time
 import ./playing { open_game, play, save_route, saved_text, slower_way, way_through }
+import ./rules/route
 
 with test_tabs
 
@@ -154,4 +156,40 @@ test "the ghosts and the sound stay switched off after a reload" {
   expect not tab.is_checked("Ghosts") and not tab.is_checked("Sound")
   tab.click("Ghosts")
   expect tab.count(css("i.lamplighter")) == 1
+}
+
+test "the help's lamps show which paints are solid" {
+  tab = open_game("/")
+  tab.click("How to play")
+  expect tab.texts(css(".awnings b")) == ["open", "solid", "open", "solid", "solid"]
+  tab.click("Green lamp")
+  expect tab.texts(css(".awnings b")) == ["open", "open", "open", "open", "open"]
+  tab.click("Blue lamp")
+  expect tab.texts(css(".awnings b")) == ["open", "open", "solid", "open", "solid"]
+  tab.click("Got it")
+  expect tab.count(role(:dialog)) == 0
+}
+
+test "the best times list only real runs, and lead to their streets" {
+  tab = open_game("/")
+  tab.click("Best times")
+  expect tab.is_visible("Get home on a street, and its time will be here.")
+  (first, second) = (route.spell(way_through(1).route), route.spell(way_through(2).route))
+  tab.store(
+    :local,
+    "best-runs",
+    `{"routes":[[2,"` + second + `"],[3,"rr"],[0,"r"],[1,"` + first + `"]]}`,
+  )
+  wait(200ms)
+  expect tab.texts(css("td")) == ["Lantern Row", "1", "41.08 s", "Magpie Lane", "2", "43.50 s"]
+  tab.click("Magpie Lane")
+  expect tab.is_visible("Your best: 43.50 s") and tab.address() == "/?street=2"
+}
+
+test "tonight's street has today's date for its number" {
+  tab = open_blank_tab()
+  tab.set_time_zone("UTC")
+  tab.visit("/")
+  tab.click("Tonight's street")
+  expect tab.value("Street number") == "{time.date(Clock.now())}"[2..].replace("-", "")
 }

@@ -49,3 +49,18 @@ footer {
   .plate { flex: 1; width: 0; }
   .plate h2 { white-space: normal; }
 }
+
+/* On a phone that's on its side, the choices have only the strip under the pavement. */
+@media (max-height: 480px) and (min-width: 640px) {
+  footer { display: flex; justify-content: center; align-items: center; padding-inline: 0; }
+  .choices, nav { flex-wrap: nowrap; }
+  .run { padding-inline: 0.8rem; font-size: 1rem; }
+  .picker { gap: 0.2rem; padding: 0.2rem 0; }
+  .picker label { font-size: 0; gap: 0; }
+  .picker input { width: 4.2rem; font-size: 1rem; }
+  .plate { width: 8.5rem; }
+  .plate h2 { font-size: 0.85rem; white-space: normal; }
+  .best { font-size: 0.75rem; }
+  nav button { min-width: 0; padding-inline: 0.7rem; gap: 0; }
+  nav span { font-size: 0; }
+}

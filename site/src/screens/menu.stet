@@ -5,8 +5,14 @@ import ../play/game
 import ../play/rivals
 import ../play/timing
 import ../streets/plan
+import ./help { Help }
+import ./times { Times }
+
+type Sheet = help | times
 
 pub view Menu() {
+  var sheet: Sheet? = none
+
   <div class="menu">
     <header>
       <h1>
@@ -27,19 +33,27 @@ pub view Menu() {
         </button>
       </div>
       <nav>
+        <button class="ghost" on.click={@sheet = :help}>
+          <Icon name={icons.lightbulb}/><span>"How to play"</span>
+        </button>
         <button
           class="ghost"
           disabled={rivals.lamplighter is none}
           on.click={game.start(:watching)}
         >
-          <Icon name={icons.eye}/>"Watch the lamplighter"
+          <Icon name={icons.eye}/><span>"Watch the lamplighter"</span>
         </button>
         <button class="ghost" on.click={address.go_to_tonight()}>
-          <Icon name={icons.moon_star}/>"Tonight's street"
+          <Icon name={icons.moon_star}/><span>"Tonight's street"</span>
+        </button>
+        <button class="ghost" on.click={@sheet = :times}>
+          <Icon name={icons.trophy}/><span>"Best times"</span>
         </button>
       </nav>
     </footer>
   </div>
+  if @sheet == :help { <Help on.close={@sheet = none}/> }
+  if @sheet == :times { <Times on.close={@sheet = none}/> }
 }
 
 view StreetPicker() {
