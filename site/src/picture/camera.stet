@@ -2,7 +2,7 @@ import browser
 import ./ink { Pen }
 import ../rules/rect { Rect }
 
-// The whole height of the street is always in sight, and at least this much of its length.
+// These heights are in sight unless she climbs out of them, and at least this much of the length.
 const lowest = -4600.0
 const highest = 14_400.0
 const least_width = 17_000.0
@@ -10,15 +10,27 @@ const least_width = 17_000.0
 // `scale` is in pixels to a millimeter.
 pub data Camera { view: Rect, scale: F64 }
 
+// Where the camera is looking. It trails the runner, so that it glides back after a fall.
+pub data Focus { x: Int = 0, lift: Int = 0 }
+
+// The camera rises once her head is above this, which keeps her from under the clock.
+const ceiling = 12_000
+
+// Moves the focus on by one tick.
+pub fn Focus.follow(edit self, body: Rect) {
+  @x += ((body.left + body.right) / 2 - @x) / 8
+  @lift += (max(body.top - ceiling, 0) - @lift) / 6
+}
+
 // The runner stands left of the middle, so that the player can see what's coming.
-pub fn Camera.on(x: Int, width: Int, height: Int) -> Camera {
+pub fn Camera.on(focus: Focus, width: Int, height: Int) -> Camera {
   scale = min(F64(height) / (highest - lowest), F64(width) / least_width)
   across = whole(F64(width) / scale)
   down = whole(F64(height) / scale)
 
   // On a tall screen, most of the spare room goes below the street, where the thumbs are.
-  bottom = whole(lowest - (F64(down) - (highest - lowest)) * 0.6)
-  left = x - across * 3 / 8
+  bottom = focus.lift + whole(lowest - (F64(down) - (highest - lowest)) * 0.6)
+  left = focus.x - across * 3 / 8
   Camera { view: Rect { left, right: left + across, bottom, top: bottom + down }, scale }
 }
 
@@ -32,8 +44,15 @@ pub fn Camera.sees(self, left: Int, right: Int) -> Bool {
   left < @view.right and @view.left < right
 }
 
-expect Camera.on(0, 1600, 950).view
+expect Camera.on(Focus {}, 1600, 950).view
   == Rect { left: -12_000, right: 20_000, bottom: -4600, top: 14_400 }
 
-expect Camera.on(0, 340, 780).view
+expect Camera.on(Focus {}, 340, 780).view
   == Rect { left: -6375, right: 10_625, bottom: -16_600, top: 22_400 }
+
+test "the camera rises to keep her in sight above the tallest wall" {
+  body = Rect { left: 9000, right: 9600, bottom: 15_000, top: 16_400 }
+  var focus = Focus {}
+  for _ in 0..10 { focus.follow(body) }
+  expect Camera.on(focus, 1600, 950).view.top > body.top
+}

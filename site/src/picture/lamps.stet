@@ -2,6 +2,7 @@ import browser
 import math { tau }
 import ./camera { Camera }
 import ./ink { Ink, Pen }
+import ./sparks
 import ../rules/color
 import ../rules/dawn
 import ../rules/lamp { Beam, Lamp }
@@ -25,6 +26,26 @@ pub fn draw(pen: Pen, camera: Camera, scene: Scene) {
   for lamp in in_sight {
     draw_fixture(pen, lamp, scene.tick)
     draw_countdown(pen, lamp, scene.tick)
+    last_light = Ink.of(lamp.shines(lamp.out_at - 1))
+    sparks.draw(pen, lamp.beam.x, lamp.beam.top + 400, last_light, scene.tick - lamp.out_at)
+  }
+}
+
+// These are drawn before the houses, which hide the ones that aren't needed.
+pub fn draw_posts(pen: Pen, camera: Camera, lamps: [Lamp]) {
+  pen.fill_style = iron
+  for lamp in lamps {
+    (x, y) = (lamp.beam.x, lamp.beam.top)
+    if y < 0 or not is_in_sight(lamp.beam, camera) { continue }
+    match lamp.fixture {
+      :sign(_) => for leg in [x - 800, x + 800] { pen.fill_rect(leg - 30, 0, 60, y) }
+      :signal => pen.fill_rect(x - 50, 0, 100, y)
+      :lantern => {
+        pen.fill_rect(x + 600, 0, 55, y + 1050)
+        pen.fill_rect(x - 80, y + 950, 700, 50)
+      }
+      :street_lamp => continue
+    }
   }
 }
 

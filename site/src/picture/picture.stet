@@ -28,6 +28,7 @@ pub fn draw_street(pen: Pen, camera: Camera, street: Street, run: Run) {
   scene = run.scene(street)
   camera.aim(pen)
   sky.draw(pen, camera, run.tick)
+  lamps.draw_posts(pen, camera, street.lamps)
   houses.draw(pen, camera, street, run.tick)
   lamps.draw(pen, camera, scene)
   surfaces.draw(pen, camera, scene)

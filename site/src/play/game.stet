@@ -6,6 +6,7 @@ import ./hints { Hints }
 import ./preferences
 import ./rivals
 import ./sound
+import ../picture/camera { Focus }
 import ../rules/dawn
 import ../rules/route { Track }
 import ../rules/run { Run }
@@ -20,14 +21,12 @@ pub data Outcome { track: Track, falls: Int, previous_best: Int?, lamplighter: T
 
 pub var phase = Phase.menu
 pub var run = Run {}
+pub var focus = Focus {}
 pub var controls = Controls()
 pub var outcome: Outcome? = none
 pub var hints = Hints()
 var route: List<Keys> = []
 var ticks_at_door = 0
-
-// Where the camera is looking. It trails the runner, so that it glides back after a fall.
-pub var focus_x = 0
 
 pub live is_playing = @phase is :ready | :running
 pub live is_showing_lamplighter = @phase is :menu | :watching
@@ -48,7 +47,7 @@ fn rewind() {
   @run = Run {}
   @route = []
   @ticks_at_door = 0
-  @focus_x = 0
+  @focus = Focus {}
 }
 
 task leave_with_street {
@@ -104,7 +103,7 @@ pub fn tick() {
     :ready | :paused => return
   }
 
-  @focus_x += (@run.runner.x() - @focus_x) / 8
+  @focus.follow(@run.runner.body)
 }
 
 fn step() {

@@ -37,7 +37,7 @@ fn paint(canvas: HTMLCanvasElement, pen: Pen) {
     canvas.height = height
   }
 
-  camera = Camera.on(game.focus_x, width, height)
+  camera = Camera.on(game.focus, width, height)
   picture.draw_street(pen, camera, address.street, game.run)
   if rivals.lamplighter is some(track) { paint_ghost(pen, camera, :lamplighter, track) }
   if rivals.best is some(track) { paint_ghost(pen, camera, :best, track) }

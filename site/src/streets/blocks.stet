@@ -116,7 +116,7 @@ fn subway(edit it: Builder, scheme: Scheme) {
   it.lantern(5, 4, 1, scheme.fading, :earliest)
 
   it.paving(3, 23, scheme.dark, level: -3)
-  for x in [6, 13, 19] { it.lantern(x, -1, 3, scheme.dark, :late, down_to: -3) }
+  for x in [6, 12, 18] { it.lantern(x, -1, 3, scheme.dark, :late, down_to: -3) }
 }
 
 // Each plank has a lantern of its own, and every other one goes out early.
