@@ -27,7 +27,7 @@ test "the clock waits for her first step" {
   expect tab.texts(role(:timer)) == ["0.50"]
 }
 
-// The two ways take 2610 and 3001 ticks. If those change, so has the street or the running, and
+// The two ways take 2616 and 2844 ticks. If those change, so has the street or the running, and
 // that would spoil the best times that people have saved.
 test "a faster run is announced, saved key for key, and is there after a reload" {
   set_time_limit(240s)
@@ -35,7 +35,7 @@ test "a faster run is announced, saved key for key, and is there after a reload"
   slower = slower_way(2)
   tab = open_game("/?street=2")
   save_route(tab, 2, slower.route)
-  expect tab.is_visible("Your best: 50.01 s")
+  expect tab.is_visible("Your best: 47.40 s")
   tab.click("Run home")
   play(tab, way.route)
 
@@ -45,16 +45,16 @@ test "a faster run is announced, saved key for key, and is there after a reload"
   tab.key_repeat("space")
   tab.key_up("space")
   expect tab.is_visible("Home before dawn")
-  expect tab.texts(css(".time")) == ["43.50 s"]
+  expect tab.texts(css(".time")) == ["43.60 s"]
   expect tab.texts(css(".verdicts li"))
-    == ["A new best, by 6.51 s", "Level with the lamplighter", "No falls"]
+    == ["A new best, by 3.80 s", "Level with the lamplighter", "No falls"]
   expect tab.attribute(css("path.her"), "d")?.starts_with("M0 700 25 700 75 700") == true
   expect tab.stored(:local, "best-runs") == saved_text(2, way.route)
 
   tab.click("Next street")
   expect tab.is_visible("No best time yet")
   tab.visit("/?street=2")
-  expect tab.is_visible("Your best: 43.50 s")
+  expect tab.is_visible("Your best: 43.60 s")
 }
 
 test "a saved run that doesn't get home is no best time" {
@@ -181,9 +181,9 @@ test "the best times list only real runs, and lead to their streets" {
     `{"routes":[[2,"` + second + `"],[3,"rr"],[0,"r"],[1,"` + first + `"]]}`,
   )
   wait(200ms)
-  expect tab.texts(css("td")) == ["Lantern Row", "1", "41.08 s", "Magpie Lane", "2", "43.50 s"]
+  expect tab.texts(css("td")) == ["Lantern Row", "1", "41.08 s", "Magpie Lane", "2", "43.60 s"]
   tab.click("Magpie Lane")
-  expect tab.is_visible("Your best: 43.50 s") and tab.address() == "/?street=2"
+  expect tab.is_visible("Your best: 43.60 s") and tab.address() == "/?street=2"
 }
 
 test "tonight's street has today's date for its number" {

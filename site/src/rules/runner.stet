@@ -15,7 +15,8 @@ const fastest_wall_slide = 70
 const jump_speed = 325
 pub const wall_jump_speed = 295
 
-// She rises no faster than this once the jump key is let go, so a tap makes a hop.
+// She rises no faster than this once the jump key is let go, so a tap makes a hop. A wall jump
+// is always a full one, or tapping wouldn't climb.
 const hop_speed = 140
 
 // For this many ticks, a jump that's pressed too early is remembered, and a ledge or a wall that
@@ -94,7 +95,7 @@ fn Runner.steer(edit self, steer: Steer) {
 fn Runner.fall(edit self, keys: Keys) {
   is_sliding = (@footing, keys.steer) is (:wall_on_left, :left) | (:wall_on_right, :right)
   @speed_y = max(@speed_y - gravity, if is_sliding { -fastest_wall_slide } else { -fastest_fall })
-  if not keys.is_jumping and @push == 0 { @speed_y = min(@speed_y, hop_speed) }
+  if not keys.is_jumping and @last_footing == :ground { @speed_y = min(@speed_y, hop_speed) }
 }
 
 fn Runner.jump(edit self, is_jumping: Bool) {

@@ -96,6 +96,17 @@ test "she climbs a lit wall by jumping off it again and again, but not a black o
   }
 }
 
+test "quick taps climb a wall too, at any rate that a person might tap" {
+  gap = each(8, 12, 16, 20)
+  var it = trial([(floor, white), (wall, green)])
+  while it.tick < 360 {
+    it.hold(leap_right, 4)
+    it.hold(run_right, gap - 4)
+  }
+
+  expect it.highest >= 9000
+}
+
 test "dawn waits for her to leave a shutter, and then shuts it behind her" {
   var it = trial([(floor, white), (wall, red)])
   it.runner = Runner(3500, 0)
