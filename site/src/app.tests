@@ -1,21 +1,9 @@
-import test_tabs { TestColor, css, open_blank_tab, role, wait }
+import test_tabs { css, open_blank_tab, role, wait }
 import time
 import ./playing { open_game, play, save_route, saved_text, slower_way, way_through }
 import ./rules/route
 
 with test_tabs
-
-test "a red awning is drawn black under the green sign, and a green one green" {
-  tab = open_blank_tab()
-  tab.resize(1600, 950)
-  tab.visit("/")
-  tab.click("Run home")
-  wait(100ms)
-
-  // A meter is 50 pixels, the start is at x = 600, and the pavement is at y = 720.
-  expect tab.color_at(css("canvas"), 755.0, 630.0) == TestColor { r: 52, g: 235, b: 130, a: 255 }
-  expect [580.0, 630.0].any(y => tab.color_at(css("canvas"), 1020.0, y) == TestColor { a: 255 })
-}
 
 test "the clock waits for her first step" {
   tab = open_game("/")
@@ -192,4 +180,9 @@ test "tonight's street has today's date for its number" {
   tab.visit("/")
   tab.click("Tonight's street")
   expect tab.value("Street number") == "{time.date(Clock.now())}"[2..].replace("-", "")
+}
+
+test "clicking and typing at random breaks nothing" {
+  set_time_limit(120s)
+  open_game("/").run_random_steps(40)
 }

@@ -14,7 +14,7 @@ pub fn draw_trail(pen: Pen, camera: Camera, ghost: Ghost, track: Track) {
   pen.stroke_style = ghost.tint
   pen.line_width = 40
   pen.begin_path()
-  for stroke in track.strokes() {
+  for stroke in track.strokes {
     var is_drawing = false
     for (x, y) in stroke {
       is_seen = camera.sees(x - 500, x + 500)

@@ -127,12 +127,15 @@ fn finish() {
   @phase = :home
 }
 
-fn follow_lamplighter() {
-  guide = rivals.lamplighter else {
-    rewind()
-    return
-  }
+// Her keys only make sense from the start, so a new way starts her over.
+task restart_lamplighter {
+  restart on rivals.lamplighter
 
+  if @is_showing_lamplighter { rewind() }
+}
+
+fn follow_lamplighter() {
+  guide = rivals.lamplighter else return
   if guide.route.get(@run.tick) is some(keys) {
     @run.step(address.street, keys)
   } else {

@@ -5,8 +5,14 @@ import ./run { Run }
 import ./runner { Keys, Runner }
 import ./street { Street }
 
+pub type Stroke = List<(Int, Int)>
+
 // A route that has been played through and found to end at the door.
-pub type Track { pub readonly route: List<Keys>, pub readonly poses: List<Runner> }
+pub type Track {
+  pub readonly route: List<Keys>,
+  pub readonly poses: List<Runner>,
+  pub readonly strokes: List<Stroke>,
+}
   claim @poses.size == @route.size + 1
 
 // Returns none unless the route gets home, and does so on its very last tick.
@@ -24,7 +30,8 @@ pub fn Track.of(street: Street, route: [Keys]) -> Track? {
   }
 
   if not run.is_home { return none }
-  Track { route, poses }
+  strokes = strokes_of(poses)
+  Track { route, poses, strokes }
 }
 
 pub fn Track.ticks(self) -> Int { @route.size }
@@ -33,10 +40,10 @@ pub fn Track.ticks(self) -> Int { @route.size }
 pub fn Track.pose_at(self, tick: Int) -> Runner { @poses[tick.clamp(0, @route.size)] }
 
 // The line that her middle draws. It's in several strokes if a fall put her back at a corner.
-pub fn Track.strokes(self) -> List<List<(Int, Int)>> {
-  var strokes = List<List<(Int, Int)>>()
-  for tick, pose in @poses {
-    if tick == 0 or pose.body.bottom - @poses[tick - 1].body.bottom > meter { strokes.push([]) }
+fn strokes_of(poses: [Runner]) -> List<Stroke> {
+  var strokes = List<Stroke>()
+  for tick, pose in poses {
+    if tick == 0 or pose.body.bottom - poses[tick - 1].body.bottom > meter { strokes.push([]) }
     strokes[strokes.size - 1].push((pose.x(), pose.body.bottom + runner.height / 2))
   }
 

@@ -50,7 +50,7 @@ test "a track's line breaks where she was put back" {
     run.step(street, keys[keys.size - 1])
   }
 
-  strokes = Track.of(street, keys)?.strokes() else []
+  strokes = Track.of(street, keys)?.strokes else []
   expect strokes.map(stroke => stroke[0]) == [(0, 700), (0, 700)]
   expect strokes[1].size == 55 and strokes[1].last() == (7725, 700)
 }

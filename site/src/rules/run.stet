@@ -29,11 +29,7 @@ pub fn Run.step(edit self, street: Street, keys: Keys) {
 
   // Unless a fall puts her back at a corner, she never ends up in anything that looked solid.
   claim if @falls == old @falls {
-    is_clear(
-      Scene { street, tick: old @tick, shadow: old @runner.body },
-      @runner.body,
-      @runner.body,
-    )
+    is_clear((old self).scene(street), @runner.body, @runner.body)
   }
 
   if @is_home { return }

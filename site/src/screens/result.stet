@@ -73,7 +73,7 @@ view Ways(outcome: Outcome) {
 
 fn outline(track: Track) -> Text {
   var path = ""
-  for stroke in track.strokes() { path.add("M" + stroke.map(((x, y)) => "{x} {y}").join(" ")) }
+  for stroke in track.strokes { path.add("M" + stroke.map(((x, y)) => "{x} {y}").join(" ")) }
 
   path
 }
