@@ -26,5 +26,5 @@ button.primary { background: #ffd98c; border-color: transparent; color: #24163a;
 button.primary:hover { background: #ffe7b4; }
 button.ghost { color: inherit; }
 
-dialog { border: 1px solid var(--edge); background: #1b163c; color: inherit; }
+dialog { --background: #1b163c; --card: #1b163c; border: 1px solid var(--edge); background: #1b163c; color: inherit; }
 dialog::backdrop { background: rgb(16 13 38 / 0.45); backdrop-filter: none; }

@@ -43,6 +43,8 @@ footer {
 @media (max-width: 480px) {
   footer { grid-template-columns: minmax(0, 1fr); }
   .choices, .run, .picker { width: 100%; }
+  nav { display: grid; grid-template-columns: auto auto; justify-items: start; }
+  nav button { padding-inline: 0.4rem; font-size: 0.8rem; }
   .picker { gap: 0.3rem; }
   .picker label { font-size: 0; gap: 0; }
   .picker input { width: 4.2rem; font-size: 1rem; }
