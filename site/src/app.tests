@@ -45,6 +45,28 @@ test "a faster run is announced, saved key for key, and is there after a reload"
   expect tab.is_visible("Your best: 43.60 s")
 }
 
+// After 6 seconds, the saved run is in the subway at 42.0 m, and the lamplighter is climbing the
+// wall above it at 36.5 m.
+test "once there's a best run, the lamplighter goes another way" {
+  tab = open_game("/")
+  save_route(tab, 1, way_through(1).route)
+  tab.click("Run home")
+  tab.press("space")
+  wait(6s)
+  expect tab.attribute(css("i.best"), "style") == "left: 15.3%;"
+  expect tab.attribute(css("i.lamplighter"), "style") == "left: 13.4%;"
+}
+
+test "after a pause by the mouse, Space jumps and doesn't press the button again" {
+  tab = open_game("/")
+  tab.click("Run home")
+  tab.click("Pause")
+  tab.click(each("Go on", "Start over"))
+  tab.press("space")
+  wait(200ms)
+  expect not tab.is_visible("Paused") and tab.texts(role(:timer)) == ["0.20"]
+}
+
 test "a saved run that doesn't get home is no best time" {
   tab = open_game("/")
   tab.store(:local, "best-runs", each(`{"routes":[[1,"rrr"]]}`, "not JSON"))
