@@ -19,7 +19,18 @@ pub data Run {
 
 // What the player sees now, and what the next step collides with.
 pub fn Run.scene(self, street: Street) -> Scene {
+  claim result.street == street and result.tick == @tick and result.shadow == @runner.body
+
   Scene { street, tick: @tick, shadow: @runner.body }
+}
+
+// The runner after a tick's move, before any fall is counted.
+fn Run.moved_runner(self, street: Street, keys: Keys) -> Runner {
+  claim runner.is_fair_move(@scene(street), @runner, keys, result)
+
+  var moved = @runner
+  moved.step(@scene(street), keys)
+  moved
 }
 
 pub fn Run.step(edit self, street: Street, keys: Keys) {
@@ -27,14 +38,34 @@ pub fn Run.step(edit self, street: Street, keys: Keys) {
   claim if old @is_home { self == old self } else { @tick == old @tick + 1 }
   claim if not old @is_home { @is_home == @runner.body.overlaps(street.door) }
 
+  // Every tick is a fair move, even one that ends in a fall. It's a fall exactly when that move
+  // leaves her head below the depths, and she is then stood at her corner.
+  spec moved = (old self).moved_runner(street, keys)
+  claim if not old @is_home {
+    if moved.body.top < depths {
+      @falls == old @falls + 1 and @runner == Runner(@corner, 0)
+    } else {
+      @falls == old @falls and @runner == moved
+    }
+  }
+
+  // Her corner is the furthest that she has got to, so a fall never takes her further than that.
+  claim @corner == old @corner
+    or (street.corners.has(@corner) and old @corner < @corner <= moved.x())
+  claim if not old @is_home {
+    every corner in street.corners { corner <= @corner or moved.x() < corner }
+  }
+
+  // She is never put back from any higher than one tick's drop above the depths.
+  claim if @falls != old @falls { old @runner.body.top < depths + runner.fastest_fall }
+
   // Unless a fall puts her back at a corner, she never ends up in anything that looked solid.
   claim if @falls == old @falls {
     is_clear((old self).scene(street), @runner.body, @runner.body)
   }
 
   if @is_home { return }
-  scene = Scene { street, tick: @tick, shadow: @runner.body }
-  @runner.step(scene, keys)
+  @runner = @moved_runner(street, keys)
   @tick += 1
   for corner in street.corners {
     if @corner < corner <= @runner.x() { @corner = corner }

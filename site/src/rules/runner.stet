@@ -10,7 +10,7 @@ pub const top_speed = 150
 const grip = 25
 const air_grip = 16
 const gravity = 15
-const fastest_fall = 340
+pub const fastest_fall = 340
 const fastest_wall_slide = 70
 const jump_speed = 325
 pub const wall_jump_speed = 295
@@ -50,35 +50,96 @@ pub type Runner {
   push: Int = 0,
 }
   claim @body.right == @body.left + width and @body.top == @body.bottom + height
+  claim -top_speed <= @speed_x <= top_speed and -fastest_fall <= @speed_y <= jump_speed
 
 // Stands her with the middle of her feet at this point.
 pub fn Runner.new(x: Int, y: Int) -> Runner {
+  claim result.body.left + result.body.right == 2 * x and result.body.bottom == y
+  claim result.speed_x == 0 and result.speed_y == 0
+
   left = x - width / 2
   Runner { body: Rect { left, right: left + width, bottom: y, top: y + height } }
 }
 
-pub fn Runner.x(self) -> Int { @body.left + width / 2 }
+pub fn Runner.x(self) -> Int {
+  claim 2 * result == @body.left + @body.right
+
+  @body.left + width / 2
+}
 
 // She moves across first and then up or down, so this is where her path turns.
 pub spec fn elbow(from: Rect, to: Rect) -> Rect { Rect { ..from, left: to.left, right: to.right } }
 
+// Whether a move went as far as it could: the whole way, keeping its speed, or up to something
+// solid. `went` and the speeds count in the direction of `forward`.
+spec fn is_whole(
+  scene: Scene,
+  end: Rect,
+  backward: Direction,
+  forward: Direction,
+  wanted: Int,
+  went: Int,
+  speed_after: Int,
+) -> Bool {
+  if went == wanted { return speed_after == wanted }
+  speed_after == 0
+    and ((0 <= went < wanted and is_against(scene, end, forward))
+      or (wanted < went <= 0 and is_against(scene, end, backward)))
+}
+
+// What every tick of running has to keep to.
+pub spec fn is_fair_move(scene: Scene, before: Runner, keys: Keys, after: Runner) -> Bool {
+  (from, to) = (before.body, after.body)
+  turn = elbow(from, to)
+  wanted = before.urged_by(keys)
+
+  // Her whole path is clear of everything that's solid in the picture that the player saw.
+  is_path_clear = is_clear(scene, from, turn) and is_clear(scene, turn, to)
+
+  // She goes exactly as far as her speed takes her, unless something solid is in the way.
+  (across, up) = (to.left - from.left, to.bottom - from.bottom)
+  is_whole_across = is_whole(scene, turn, :left, :right, wanted.speed_x, across, after.speed_x)
+  is_whole_up = is_whole(scene, to, :down, :up, wanted.speed_y, up, after.speed_y)
+
+  // She stands exactly when something solid is under her feet, and clings only to a solid wall.
+  is_footing_true = match after.footing {
+    :ground => is_against(scene, to, :down)
+    :wall_on_left => is_against(scene, to, :left) and not is_against(scene, to, :down)
+    :wall_on_right => is_against(scene, to, :right) and not is_against(scene, to, :down)
+    :air => every side: Direction { side == :up or not is_against(scene, to, side) }
+  }
+
+  is_path_clear and is_whole_across and is_whole_up and is_footing_true
+}
+
 // Plays one tick.
 pub fn Runner.step(edit self, scene: Scene, keys: Keys) {
   proved require scene.shadow == @body
+  claim is_fair_move(scene, old self, keys, self)
 
-  // Her whole path is clear of everything that's solid in the picture that the player saw.
-  claim is_clear(scene, old @body, elbow(old @body, @body))
-  claim is_clear(scene, elbow(old @body, @body), @body)
+  self = @urged_by(keys)
+  @move_across(scene)
+  @move_up_or_down(scene)
+  @footing = footing_at(scene, @body)
+}
 
-  // She stands exactly when something solid is under her feet.
-  claim (@footing == :ground) == is_against(scene, @body, :down)
+// Gives her the speeds that the keys and gravity ask for. It can't see the street or the clock.
+fn Runner.urged_by(take self, keys: Keys) -> Runner {
+  spec may_jump = keys.is_jumping or old @jump_grace != 0
+  spec sign = keys.steer.sign
+
+  // A held key speeds her up that way until she's at top speed, unless she's kicking off a wall.
+  claim if sign != 0 and old @push <= 0 and not may_jump {
+    result.speed_x * sign > old @speed_x * sign or result.speed_x * sign == top_speed
+  }
+
+  // She never hangs in the air: without a jump, she is either dropping or rising more slowly.
+  claim if not may_jump { result.speed_y < 0 or result.speed_y < old @speed_y }
 
   @steer(keys.steer)
   @fall(keys)
   @jump(keys.is_jumping)
-  @move_across(scene)
-  @move_up_or_down(scene)
-  @footing = footing_at(scene, @body)
+  self
 }
 
 fn Runner.steer(edit self, steer: Steer) {
