@@ -10,6 +10,15 @@ const fall_per_tick = 4
 // Everything above this height is in daylight.
 pub fn line(tick: Int) -> Int { (daybreak - tick) * fall_per_tick }
 
+// Dawn comes down at one steady pace and never goes back up, and it's at the pavement after a
+// minute.
+pub proof fn comes_down_steadily(tick: Int, later: Int) {
+  require tick < later
+  claim line(later) < line(tick)
+  claim line(tick) * daybreak == line(0) * (daybreak - tick)
+  claim line(60 * second) == 0
+}
+
 // Returns a tick by which daylight has passed this height.
 pub fn passes(height: Int) -> Int {
   claim line(result) < height

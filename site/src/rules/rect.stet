@@ -5,14 +5,37 @@ pub const meter = 1000
 
 pub data Rect { left: Int, right: Int, bottom: Int, top: Int }
 
+pub spec fn Rect.has_area(self) -> Bool { @left < @right and @bottom < @top }
+
+// Whether this holds the square millimeter that has its bottom left corner at the point.
+pub spec fn Rect.holds(self, x: Int, y: Int) -> Bool { @left <= x < @right and @bottom <= y < @top }
+
 // Two rectangles that only share an edge don't overlap.
-pub fn Rect.overlaps(self, other: Rect) -> Bool { @shares_columns(other) and @shares_rows(other) }
+pub fn Rect.overlaps(self, other: Rect) -> Bool {
+  claim if @has_area() and other.has_area() {
+    result
+      == (max(@left, other.left) < min(@right, other.right)
+        and max(@bottom, other.bottom) < min(@top, other.top))
+  }
+
+  @shares_columns(other) and @shares_rows(other)
+}
 
 pub fn Rect.shares_columns(self, other: Rect) -> Bool {
+  claim if @has_area() and other.has_area() {
+    result == (max(@left, other.left) < min(@right, other.right))
+  }
+
   @left < other.right and other.left < @right
 }
 
-pub fn Rect.shares_rows(self, other: Rect) -> Bool { @bottom < other.top and other.bottom < @top }
+pub fn Rect.shares_rows(self, other: Rect) -> Bool {
+  claim if @has_area() and other.has_area() {
+    result == (max(@bottom, other.bottom) < min(@top, other.top))
+  }
+
+  @bottom < other.top and other.bottom < @top
+}
 
 pub type Direction = left | right | down | up
 
