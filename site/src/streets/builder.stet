@@ -123,6 +123,8 @@ pub fn Builder.lantern(
 
 // Ends the street with a door at x.
 pub fn Builder.finish(take self, x: Int) -> Street {
+  claim go_out_one_by_one(result.lamps)
+
   door = Rect { ..@area(x, x + 1, 0, 2), top: 2300 }
   Street {
     surfaces: @surfaces,
@@ -133,10 +135,21 @@ pub fn Builder.finish(take self, x: Int) -> Street {
   }
 }
 
+pub spec fn go_out_one_by_one(lamps: [Lamp]) -> Bool {
+  every later in 0..lamps.size {
+    every earlier in 0..later { lamps[earlier].out_at + second / 6 <= lamps[later].out_at }
+  }
+}
+
 // Only ever keeps a lamp on for longer, so that a late one still lasts until daylight.
 fn one_by_one(lamps: [Lamp]) -> List<Lamp> {
   claim result.size == lamps.size
-  claim every i in 1..result.size { result[i - 1].out_at + least_gap <= result[i].out_at }
+  claim go_out_one_by_one(result)
+  claim every lamp in lamps {
+    any kept in result {
+      kept.out_at >= lamp.out_at and kept == Lamp { ..lamp, out_at: kept.out_at }
+    }
+  }
 
   var spaced = List<Lamp>()
   for lamp in lamps.sorted_by(it => it.out_at) {

@@ -21,6 +21,8 @@ const block_count = 11
 const yard_width = 6
 
 pub fn street_for(number: Number) -> Street {
+  claim builder.go_out_one_by_one(result.lamps)
+
   var it = Builder(number, yard_width)
   yard(edit it)
   it.turn_corner(yard_width)
