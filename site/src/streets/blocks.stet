@@ -1,11 +1,12 @@
 // The blocks that a street is made of. Each has a way through by its late lamps and a way through
 // in daylight. None has a closed room, since dawn would shut the runner in.
 import ./builder { Builder, Hours }
-import ../rules/color { Color, green, red, white, yellow }
+import ../rules/color { Color, black, green, red, white, yellow }
 
 // A block is designed in roles, and each street deals the three primaries out to them. `steady`
 // shines all night, `fading` goes out early, and little or nothing shines in `dark`.
 pub data Scheme { steady: Color, fading: Color, dark: Color }
+  where steady != black and fading != black and dark != black
 
 pub table Block | width: Int {
   market        | 24

@@ -38,6 +38,23 @@ pub type Builder {
   corners: List<Int> = [],
   fronts: List<Rect> = [],
 }
+  claim every surface in @surfaces { awaits_dawn(surface) }
+
+// Floors are built between these heights, in meters.
+const lowest_level = -3
+const highest_level = 12
+
+// Whether the surface starts the run in the night, and has a paint for daylight to show.
+pub spec fn awaits_dawn(surface: Surface) -> Bool {
+  surface.paint != color.black
+    and surface.rect.has_area()
+    and lowest_level * meter <= surface.rect.top <= highest_level * meter
+}
+
+// Whether a thing can be built across these meters of the block, and between these levels.
+pub spec fn Builder.can_build(self, from: Int, to: Int, low: Int, high: Int, paint: Color) -> Bool {
+  from < to and lowest_level <= low <= high <= highest_level and paint != color.black
+}
 
 // The first block is this wide, and the corner after it is where the runner starts.
 pub fn Builder.new(seed: Int, first_width: Int) -> Builder {
@@ -49,7 +66,11 @@ pub fn Builder.new(seed: Int, first_width: Int) -> Builder {
 }
 
 // Both ends are included.
-pub fn Builder.pick(edit self, low: Int, high: Int) -> Int { low + @rng.below(high - low + 1) }
+pub fn Builder.pick(edit self, low: Int, high: Int) -> Int {
+  claim low <= result <= high
+
+  low + @rng.below(high - low + 1)
+}
 
 pub fn Builder.shuffle<T>(edit self, edit items: [T]) { @rng.shuffle(edit items) }
 
@@ -69,19 +90,27 @@ pub fn Builder.turn_corner(edit self, width: Int) {
 }
 
 pub fn Builder.paving(edit self, from: Int, to: Int, paint: Color, level: Int = 0) {
+  proved require @can_build(from, to, level, level, paint)
+
   for x in from..to by 2 { @add(:paving, @slab(x, min(x + 2, to), level, 600), paint) }
 }
 
 pub fn Builder.platform(edit self, kind: Kind, from: Int, to: Int, level: Int, paint: Color) {
+  proved require @can_build(from, to, level, level, paint)
+
   @add(kind, @slab(from, to, level, 500), paint)
 }
 
 // A wall is a meter thick, and has a panel for each storey.
 pub fn Builder.wall(edit self, x: Int, from: Int, to: Int, paint: Color) {
+  proved require @can_build(x, x + 1, from, to, paint) and (to - from) % storey == 0
+
   for level in from..to by storey { @add(:wall, @area(x, x + 1, level, level + storey), paint) }
 }
 
 pub fn Builder.shutter(edit self, x: Int, level: Int, paint: Color) {
+  proved require @can_build(x, x + 1, level, level + storey, paint)
+
   @add(:shutter, @area(x, x + 1, level, level + storey), paint)
 }
 
@@ -124,6 +153,7 @@ pub fn Builder.lantern(
 // Ends the street with a door at x.
 pub fn Builder.finish(take self, x: Int) -> Street {
   claim go_out_one_by_one(result.lamps)
+  claim every surface in result.surfaces { awaits_dawn(surface) }
 
   door = Rect { ..@area(x, x + 1, 0, 2), top: 2300 }
   Street {
@@ -182,6 +212,8 @@ fn Builder.beam(self, x: Int, top: Int, floor: Int, mouth: Int, spread: Int) -> 
 }
 
 fn Builder.add(edit self, kind: Kind, rect: Rect, paint: Color) {
+  proved require awaits_dawn(Surface { kind, rect, paint })
+
   @surfaces.push(Surface { kind, rect, paint })
 }
 

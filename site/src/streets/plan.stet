@@ -22,6 +22,7 @@ const yard_width = 6
 
 pub fn street_for(number: Number) -> Street {
   claim builder.go_out_one_by_one(result.lamps)
+  claim every surface in result.surfaces { builder.awaits_dawn(surface) }
 
   var it = Builder(number, yard_width)
   yard(edit it)

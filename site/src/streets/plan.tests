@@ -1,5 +1,6 @@
 import ../rules/color { black }
 import ../rules/dawn
+import ../rules/run { Run }
 import ../rules/runner { Runner }
 
 test "a number always gives the same street, and the next gives another" {
@@ -29,6 +30,17 @@ test "every corner has room for her, and holds her up from night to day" (number
       expect floor.paint.under(street.light_on(floor.rect, tick)) != black
     }
   }
+}
+
+test "the run starts at night, and in the end daylight makes every surface solid" (number: Number) {
+  street = street_for(number)
+  far_away = Runner(0, 99_000)
+  expect street.surfaces.any(it => not Run { runner: far_away }.scene(street).is_solid(it))
+
+  // By then no lamp is left to help.
+  day = Run { runner: far_away, tick: 90 * dawn.second }.scene(street)
+  expect street.lamps.all(lamp => lamp.shines(day.tick) == black)
+  expect street.surfaces.all(it => day.is_solid(it) and day.color_of(it) == it.paint)
 }
 
 test "lamps go out both before and after daybreak, and all of them in the end" (number: Number) {
