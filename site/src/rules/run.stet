@@ -49,6 +49,10 @@ pub fn Run.step(edit self, street: Street, keys: Keys) {
     }
   }
 
+  claim if @falls != old @falls {
+    @runner.body.left + @runner.body.right == 2 * @corner and @runner.body.bottom == 0
+  }
+
   // Her corner is the furthest that she has got to, so a fall never takes her further than that.
   claim @corner == old @corner
     or (street.corners.has(@corner) and old @corner < @corner <= moved.x())

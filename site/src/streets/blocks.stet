@@ -20,6 +20,7 @@ pub table Block | width: Int {
 }
 
 pub fn Block.build(self, edit it: Builder, scheme: Scheme) {
+  it.start_block(@width)
   match self {
     :market => market(edit it, scheme)
     :shop => shop(edit it, scheme)
@@ -34,6 +35,8 @@ pub fn Block.build(self, edit it: Builder, scheme: Scheme) {
 
 // The pavement is quickest until its signs go out. After that, every other awning holds.
 fn market(edit it: Builder, scheme: Scheme) {
+  proved require it.width == Block.market.width
+
   it.front(0, 12, 9)
   it.front(12, 24, 10)
   hole = 6 + 8 * it.pick(0, 1)
@@ -57,6 +60,8 @@ fn market(edit it: Builder, scheme: Scheme) {
 // She can run straight through the black shutters, until dawn closes them and sends her over the
 // roof. The skylight lets her out if it does so while she's inside.
 fn shop(edit it: Builder, scheme: Scheme) {
+  proved require it.width == Block.shop.width
+
   it.front(3, 17, 9)
   it.paving(0, 20, white)
   for x in [3, 16] {
@@ -75,6 +80,8 @@ fn shop(edit it: Builder, scheme: Scheme) {
 // Two walls make a chimney to jump up. The window in the far one is a short cut from when its
 // lantern goes out until dawn gets to it.
 fn alley(edit it: Builder, scheme: Scheme) {
+  proved require it.width == Block.alley.width
+
   it.front(0, 5, 9)
   it.front(8, 16, 9)
   it.paving(0, 16, scheme.steady.plus(scheme.dark))
@@ -90,6 +97,8 @@ fn alley(edit it: Builder, scheme: Scheme) {
 
 // The traffic signal makes each half of the road solid in turn. The island reflects both colors.
 fn crossing(edit it: Builder, scheme: Scheme) {
+  proved require it.width == Block.crossing.width
+
   (near, far) = if it.pick(0, 1) == 0 { (red, green) } else { (green, red) }
   it.paving(0, 8, near)
   it.paving(8, 12, yellow)
@@ -103,6 +112,8 @@ fn crossing(edit it: Builder, scheme: Scheme) {
 // Here falling is the way on. The hatch opens when its lantern goes out, and until then she has to
 // climb the wall.
 fn subway(edit it: Builder, scheme: Scheme) {
+  proved require it.width == Block.subway.width
+
   it.front(8, 19, 9)
   it.paving(0, 3, scheme.steady)
   it.wall(3, -3, 0, scheme.steady)
@@ -122,6 +133,8 @@ fn subway(edit it: Builder, scheme: Scheme) {
 
 // Each plank has a lantern of its own, and every other one goes out early.
 fn footbridge(edit it: Builder, scheme: Scheme) {
+  proved require it.width == Block.footbridge.width
+
   lights = [scheme.fading, scheme.steady, scheme.dark]
   peak = it.pick(1, 2)
   for i, level in [0, 0, 1, peak, 1, 0, 0] {
@@ -137,6 +150,8 @@ fn footbridge(edit it: Builder, scheme: Scheme) {
 
 // The pavement is unlit, so she climbs to a window. It's the first that dawn closes.
 fn fire_escape(edit it: Builder, scheme: Scheme) {
+  proved require it.width == Block.fire_escape.width
+
   both = scheme.steady.plus(scheme.fading)
   it.front(0, 17, 12)
   it.paving(0, 16, scheme.dark)
@@ -155,6 +170,8 @@ fn fire_escape(edit it: Builder, scheme: Scheme) {
 
 // The signs change color together, so one gate is always open and the other shut.
 fn arcade(edit it: Builder, scheme: Scheme) {
+  proved require it.width == Block.arcade.width
+
   it.front(4, 18, 9)
   it.paving(0, 22, white)
   for (x, paint) in [(4, scheme.steady), (17, scheme.fading)] {

@@ -32,6 +32,8 @@ pub type Hours = earliest | early | late
 pub type Builder {
   rng: random.Rng,
   origin: Int,
+  // How many meters there are to build on in this block.
+  pub readonly width: Int,
   next_word: Int,
   surfaces: List<Surface> = [],
   lamps: List<Lamp> = [],
@@ -39,6 +41,35 @@ pub type Builder {
   fronts: List<Rect> = [],
 }
   claim every surface in @surfaces { awaits_dawn(surface) }
+
+  // Nothing spills out of its block, so nothing is ever built over a corner.
+  claim @width >= 0
+    and (every surface in @surfaces { surface.rect.right <= @origin + @width * meter })
+  claim every x in @corners {
+    x + corner_width / 2 <= @origin and is_safe_corner(@surfaces, @lamps, x)
+  }
+
+// Whether a corner is open to the sky, and has white paving that its lamp lights until daybreak.
+pub spec fn is_safe_corner(surfaces: [Surface], lamps: [Lamp], x: Int) -> Bool {
+  (left, right) = (x - corner_width / 2, x + corner_width / 2)
+  is_open = every it in surfaces {
+    it.rect.top <= 0 or it.rect.right <= left or right <= it.rect.left
+  }
+
+  is_paved = any it in surfaces {
+    it.paint == color.white and it.rect.left == left and it.rect.right == right and it.rect.top == 0
+  }
+
+  is_lit = any it in lamps {
+    it.beam.x == x
+      and it.beam.bottom < 0 < it.beam.top
+      and it.color == color.white
+      and it.other_color is none
+      and it.out_at > dawn.daybreak
+  }
+
+  is_open and is_paved and is_lit
+}
 
 // Floors are built between these heights, in meters.
 const lowest_level = -3
@@ -53,14 +84,15 @@ pub spec fn awaits_dawn(surface: Surface) -> Bool {
 
 // Whether a thing can be built across these meters of the block, and between these levels.
 pub spec fn Builder.can_build(self, from: Int, to: Int, low: Int, high: Int, paint: Color) -> Bool {
-  from < to and lowest_level <= low <= high <= highest_level and paint != color.black
+  0 <= from < to <= @width and lowest_level <= low <= high <= highest_level and paint != color.black
 }
 
 // The first block is this wide, and the corner after it is where the runner starts.
-pub fn Builder.new(seed: Int, first_width: Int) -> Builder {
+pub fn Builder.new(seed: Int, first_width: Size) -> Builder {
   Builder {
     rng: random.new(seed),
     origin: -first_width * meter - corner_width / 2,
+    width: first_width,
     next_word: seed,
   }
 }
@@ -74,11 +106,16 @@ pub fn Builder.pick(edit self, low: Int, high: Int) -> Int {
 
 pub fn Builder.shuffle<T>(edit self, edit items: [T]) { @rng.shuffle(edit items) }
 
-// Ends a block of this width with a corner, and starts the next.
-pub fn Builder.turn_corner(edit self, width: Int) {
-  @origin += width * meter
+// Makes room for a block that's this many meters wide.
+pub fn Builder.start_block(edit self, width: Size) {
+  @origin += @width * meter
+  @width = width
+}
+
+// Ends the block with a corner.
+pub fn Builder.turn_corner(edit self) {
+  @start_block(corner_width / meter)
   x = @origin + corner_width / 2
-  @corners.push(x)
   @add(:paving, @slab(0, 3, 0, 600), color.white)
   @hang(
     :street_lamp,
@@ -86,7 +123,8 @@ pub fn Builder.turn_corner(edit self, width: Int) {
     color.white,
     :late,
   )
-  @origin += corner_width
+  @start_block(0)
+  @corners.push(x)
 }
 
 pub fn Builder.paving(edit self, from: Int, to: Int, paint: Color, level: Int = 0) {
@@ -154,6 +192,7 @@ pub fn Builder.lantern(
 pub fn Builder.finish(take self, x: Int) -> Street {
   claim go_out_one_by_one(result.lamps)
   claim every surface in result.surfaces { awaits_dawn(surface) }
+  claim every corner in result.corners { is_safe_corner(result.surfaces, result.lamps, corner) }
 
   door = Rect { ..@area(x, x + 1, 0, 2), top: 2300 }
   Street {
@@ -213,6 +252,7 @@ fn Builder.beam(self, x: Int, top: Int, floor: Int, mouth: Int, spread: Int) -> 
 
 fn Builder.add(edit self, kind: Kind, rect: Rect, paint: Color) {
   proved require awaits_dawn(Surface { kind, rect, paint })
+  proved require @origin <= rect.left and rect.right <= @origin + @width * meter
 
   @surfaces.push(Surface { kind, rect, paint })
 }

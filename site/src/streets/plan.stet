@@ -3,6 +3,7 @@
 import time
 import ./blocks { Block, Scheme }
 import ./builder { Builder }
+import ./promises { is_well_built }
 import ../rules/color { blue, green, red, white, yellow }
 import ../rules/street { Street }
 
@@ -21,12 +22,11 @@ const block_count = 11
 const yard_width = 6
 
 pub fn street_for(number: Number) -> Street {
-  claim builder.go_out_one_by_one(result.lamps)
-  claim every surface in result.surfaces { builder.awaits_dawn(surface) }
+  claim is_well_built(result)
 
   var it = Builder(number, yard_width)
   yard(edit it)
-  it.turn_corner(yard_width)
+  it.turn_corner()
   for position, block in choose_blocks(edit it) {
     // Every street opens with red awnings under a green sign, which teaches the rule.
     scheme = if position == 0 {
@@ -36,7 +36,7 @@ pub fn street_for(number: Number) -> Street {
     }
 
     block.build(edit it, scheme)
-    it.turn_corner(block.width)
+    it.turn_corner()
   }
 
   home(it)
@@ -66,6 +66,8 @@ fn deal_colors(edit it: Builder) -> Scheme {
 
 // The back door of the club that she has just left.
 fn yard(edit it: Builder) {
+  proved require it.width == yard_width
+
   it.front(-8, yard_width, 9)
   it.paving(0, yard_width, white)
   it.wall(0, 0, 6, white)
@@ -73,6 +75,7 @@ fn yard(edit it: Builder) {
 }
 
 fn home(take it: Builder) -> Street {
+  it.start_block(11)
   it.front(1, 11, 9)
   it.paving(0, 11, white)
   it.wall(10, 0, 12, white)

@@ -1,14 +1,26 @@
-// What holds on every numbered street, put in terms of what the player meets there.
-import ./plan { Number, street_for }
+// What holds on every numbered street, and what that means for the player.
+import ./builder { awaits_dawn, go_out_one_by_one, is_safe_corner }
 import ../rules/dawn
 import ../rules/rect { Rect }
+import ../rules/run { Run }
+import ../rules/runner { Keys }
 import ../rules/scene { Scene }
+import ../rules/street { Street }
+
+// `plan.street_for` claims this of every street that it gives.
+pub spec fn is_well_built(street: Street) -> Bool {
+  go_out_one_by_one(street.lamps)
+    and (every surface in street.surfaces { awaits_dawn(surface) })
+    and (every x in street.corners { is_safe_corner(street.surfaces, street.lamps, x) })
+    and street.corners.has(Run {}.corner)
+}
 
 // The subway's floor is the last thing that daylight comes to.
 const full_day = 73 * dawn.second
 
-pub proof fn dawn_makes_everything_solid(number: Number, tick: Int, shadow: Rect) {
-  spec street = street_for(number)
+pub proof fn dawn_makes_everything_solid(street: Street, tick: Size, shadow: Rect) {
+  require is_well_built(street)
+
   spec scene = Scene { street, tick, shadow }
 
   // The run starts at night.
@@ -24,5 +36,38 @@ pub proof fn dawn_makes_everything_solid(number: Number, tick: Int, shadow: Rect
   // In the end, that's everything.
   claim if tick >= full_day {
     every surface in street.surfaces { scene.is_solid(surface) != surface.rect.overlaps(shadow) }
+  }
+}
+
+// A claim can't call a function that edits, so it calls this.
+fn after_step(take run: Run, street: Street, keys: Keys) -> Run {
+  run.step(street, keys)
+  run
+}
+
+pub proof fn a_fall_only_costs_time(street: Street, before: Run, keys: Keys) {
+  require is_well_built(street) and street.corners.has(before.corner)
+
+  spec after = after_step(before, street, keys)
+  spec body = after.runner.body
+
+  // A run starts with a real corner, so it has one at every step.
+  claim street.corners.has(after.corner)
+
+  // She is only put back once there's no floor left that could catch her.
+  claim if after.falls != before.falls {
+    every surface in street.surfaces { before.runner.body.top < surface.rect.top }
+  }
+
+  // At any hour, she is then inside nothing, lit or not, and stands on something solid.
+  claim if after.falls != before.falls {
+    every surface in street.surfaces { not surface.rect.overlaps(body) }
+  }
+
+  claim if after.falls != before.falls {
+    any floor in street.surfaces {
+      body.meets(floor.rect, :down)
+        and (if after.scene(street).is_solid(floor) returns holds { holds })
+    }
   }
 }
