@@ -2,6 +2,7 @@
 // so a best time and its ghost can't come apart.
 import json { Json }
 import ../rules/route { Track }
+import ../rules/runner { Keys }
 import ../rules/street { Street }
 
 pub data Bests { routes: Map<Int, Text> = Map() }
@@ -9,6 +10,13 @@ pub Bests is Json
 
 // A saved route that doesn't get home, as one that was edited by hand might not, counts as none.
 pub fn Bests.track_on(self, number: Int, street: Street) -> Track? {
+  // A route that was saved is found again, for as long as it gets home.
+  claim every keys: List<Keys> {
+    if @routes.get(number) == route.spell(keys) { result == Track.of(street, keys) }
+  }
+
+  claim if not @routes.has(number) { result is none }
+
   letters = try @routes.get(number)
   Track.of(street, try route.read_route(letters))
 }
@@ -22,6 +30,12 @@ pub fn Bests.offer(edit self, number: Int, street: Street, track: Track) -> Int?
     identical(self, old self)
   } else {
     @routes.get(number) == route.spell(track.route)
+  }
+
+  // No record is lost: the best that's read back afterward is the faster of the two.
+  claim if Track.of(street, track.route) is not none {
+    @track_on(number, street) is some(best)
+      and best.route.size == min(track.route.size, result else track.route.size)
   }
 
   // A run on one street never touches another's.

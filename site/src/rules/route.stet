@@ -15,15 +15,37 @@ pub type Track {
 }
   claim @poses.size == @route.size + 1
 
+// The run that these keys give, from the start of the street.
+pub spec fn replayed(street: Street, route: [Keys]) -> Run {
+  keys = route.last() else return Run {}
+  replayed(street, route[..route.size - 1]).after_step(street, keys)
+}
+
 // Returns none unless the route gets home, and does so on its very last tick.
 pub fn Track.of(street: Street, route: [Keys]) -> Track? {
   claim if result is some(track) {
     track.route == route and track.poses[route.size].body.overlaps(street.door)
   }
 
+  // Every route that gets home on its last tick is taken, and no other.
+  claim (result is not none)
+    == (replayed(street, route).is_home
+      and (every tick in 0..route.size { not replayed(street, route[..tick]).is_home }))
+
+  // A ghost is where the runner was at each tick, and its time is what her clock showed.
+  claim if result is some(track) {
+    every tick in 0..=route.size { track.poses[tick] == replayed(street, route[..tick]).runner }
+  }
+
+  claim if result is not none { replayed(street, route).tick == route.size }
+
   var run = Run {}
   var poses: List<Runner> = [run.runner]
-  for keys in route {
+  for at, keys in route {
+    invariant run == replayed(street, route[..at]) and run.tick == at
+    invariant every tick in 0..at { not replayed(street, route[..tick]).is_home }
+    invariant every tick in 0..=at { poses[tick] == replayed(street, route[..tick]).runner }
+
     if run.is_home { return none }
     run.step(street, keys)
     poses.push(run.runner)
@@ -37,7 +59,11 @@ pub fn Track.of(street: Street, route: [Keys]) -> Track? {
 pub fn Track.ticks(self) -> Int { @route.size }
 
 // A ghost that has got home stays at the door.
-pub fn Track.pose_at(self, tick: Int) -> Runner { @poses[tick.clamp(0, @route.size)] }
+pub fn Track.pose_at(self, tick: Int) -> Runner {
+  claim if tick >= 0 { result == @poses[min(tick, @route.size)] }
+
+  @poses[tick.clamp(0, @route.size)]
+}
 
 // The line that her middle draws. It's in several strokes if a fall put her back at a corner.
 fn strokes_of(poses: [Runner]) -> List<Stroke> {
@@ -81,7 +107,14 @@ pub fn spell(route: [Keys]) -> Text {
 }
 
 pub fn read_route(letters: Str) -> List<Keys>? {
+  claim (result is not none) == (every letter in letters.bytes { keys_for(letter) is not none })
+  claim if result is some(keys) {
+    keys.size == letters.size and (every i in 0..keys.size { keys_for(letters[i]) == keys[i] })
+  }
+
   var route = List<Keys>()
   for letter in letters.bytes { route.push(try keys_for(letter)) }
   route
 }
+
+pub proof fn reads_back(route: [Keys]) { claim read_route(spell(route)) == route }

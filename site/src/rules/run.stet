@@ -82,3 +82,9 @@ pub fn Run.step(edit self, street: Street, keys: Keys) {
 
   @is_home = @runner.body.overlaps(street.door)
 }
+
+// This is for claims, which can't call a function that edits.
+pub fn Run.after_step(take self, street: Street, keys: Keys) -> Run {
+  @step(street, keys)
+  self
+}

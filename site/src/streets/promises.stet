@@ -39,16 +39,10 @@ pub proof fn dawn_makes_everything_solid(street: Street, tick: Size, shadow: Rec
   }
 }
 
-// A claim can't call a function that edits, so it calls this.
-fn after_step(take run: Run, street: Street, keys: Keys) -> Run {
-  run.step(street, keys)
-  run
-}
-
 pub proof fn a_fall_only_costs_time(street: Street, before: Run, keys: Keys) {
   require is_well_built(street) and street.corners.has(before.corner)
 
-  spec after = after_step(before, street, keys)
+  spec after = before.after_step(street, keys)
   spec body = after.runner.body
 
   // A run starts with a real corner, so it has one at every step.
