@@ -22,16 +22,30 @@ pub fn way_through(number: Number) -> Track {
 }
 
 pub fn play(tab: BrowserTab, route: [Keys]) {
-  var held = List<Text>()
-  for tick in 0..route.size by search.stride {
-    wanted = key_names(route[tick])
-    for key in held.filter(it => not wanted.has(it)) { tab.key_up(key) }
-    for key in wanted.filter(it => not held.has(it)) { tab.key_down(key) }
-    held = wanted
-    wait(100ms)
+  change_keys(tab, play_from(tab, Keys {}, route), Keys {})
+}
+
+// Returns the keys that are left down. A wait costs the same however long it is, so there's only
+// one for each change of keys.
+pub fn play_from(tab: BrowserTab, already_held: Keys, route: [Keys]) -> Keys {
+  var held = already_held, tick = 0
+  while tick < route.size {
+    change_keys(tab, held, route[tick])
+    held = route[tick]
+    frames = (route[tick..].find_where(keys => keys != held) else route.size - tick).ceil_div(
+      search.stride
+    )
+    wait(100ms * frames)
+    tick += frames * search.stride
   }
 
-  for key in held { tab.key_up(key) }
+  held
+}
+
+fn change_keys(tab: BrowserTab, from: Keys, to: Keys) {
+  (held, wanted) = (key_names(from), key_names(to))
+  for key in held.filter(it => not wanted.has(it)) { tab.key_up(key) }
+  for key in wanted.filter(it => not held.has(it)) { tab.key_down(key) }
 }
 
 fn key_names(keys: Keys) -> List<Text> {

@@ -1,0 +1,85 @@
+// Plays the page and the rules side by side, so that a test can ask what's drawn at any place in
+// the street, and knows what she would collide with there.
+import test_tabs { BrowserTab, TestColor, css, open_blank_tab, wait }
+import ./ghosts/search
+import ./picture/camera { Camera, Focus }
+import ./playing { play_from }
+import ./rules/rect { Rect }
+import ./rules/run { Run }
+import ./rules/runner { Keys }
+import ./rules/street { Street }
+import ./streets/plan { Number }
+
+// `grain` is how many millimeters a pixel covers, rounded up.
+pub table Lens | width: Int | height: Int | grain: Int {
+  close        | 2200       | 950         | 20
+  whole_street | 7600       | 304         | 63
+}
+
+pub type Viewer {
+  pub readonly tab: BrowserTab,
+  pub readonly street: Street,
+  pub readonly lens: Lens,
+  pub readonly run: Run = Run {},
+  focus: Focus = Focus {},
+  held: Keys = Keys {},
+}
+
+// Starts the clock, with the ghosts and the sound off.
+pub fn Viewer.new(number: Number, lens: Lens) -> Viewer {
+  tab = open_blank_tab()
+  tab.resize(340, 600)
+  tab.set_frame_rate(10)
+  tab.visit("/?street={number}")
+  wait(200ms)
+  tab.click("Run home")
+  tab.press("g")
+  tab.press("m")
+  tab.resize(lens.width, lens.height)
+  wait(100ms)
+  tab.press("right")
+  Viewer { tab, street: plan.street_for(number), lens }
+}
+
+// Plays whole frames of keys.
+fn Viewer.play(edit self, route: [Keys]) {
+  @held = play_from(@tab, @held, route)
+  for keys in route {
+    @run.step(@street, keys)
+    @focus.follow(@run.runner.body)
+  }
+}
+
+// Goes on along a route from the start of the street, as far as this tick.
+pub fn Viewer.follow(edit self, route: [Keys], tick: Int) { @play(route[@run.tick..tick]) }
+
+// Stands still until the first frame that's at or after this tick.
+pub fn Viewer.idle_until(edit self, tick: Int) {
+  @play(List.filled(tick.ceil_div(search.stride) * search.stride - @run.tick, Keys {}))
+}
+
+pub fn Viewer.view(self) -> Rect { Camera.on(@focus, @lens.width, @lens.height).view }
+
+pub fn Viewer.sees(self, x: Int, y: Int) -> Bool { @view().overlaps(around(x, y, 1)) }
+
+pub fn Viewer.color_at(self, x: Int, y: Int) -> TestColor {
+  view = @view()
+  column = (x - view.left) * @lens.width / (view.right - view.left)
+  row = (view.top - y) * @lens.height / (view.top - view.bottom)
+
+  // The pixel is asked for by its middle, since its corner may round to the one before.
+  @tab.color_at(css("canvas"), F64(column) + 0.5, F64(row) + 0.5)
+}
+
+// Whether she or her scarf might be drawn over this place.
+pub fn Viewer.is_near_her(self, x: Int, y: Int) -> Bool {
+  @run.runner.body.overlaps(Rect { ..around(x, y, 450), left: x - 900, right: x + 900 })
+}
+
+pub fn Viewer.is_near_a_surface(self, x: Int, y: Int) -> Bool {
+  @street.surfaces.any(it => it.rect.overlaps(around(x, y, @lens.grain)))
+}
+
+pub fn around(x: Int, y: Int, reach: Int) -> Rect {
+  Rect { left: x - reach, right: x + reach, bottom: y - reach, top: y + reach }
+}
