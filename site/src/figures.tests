@@ -1,0 +1,71 @@
+// Checks that she and the door are drawn where the collisions have them.
+import test_tabs { TestColor }
+import ./ghosts/search
+import ./playing { way_through }
+import ./rules/rect { Rect }
+import ./rules/runner { Footing, Runner }
+import ./viewing { Viewer, around }
+
+with test_tabs
+
+const coat = TestColor { r: 255, g: 248, b: 236, a: 255 }
+const skin = TestColor { r: 255, g: 210, b: 176, a: 255 }
+const hair = TestColor { r: 122, g: 47, b: 74, a: 255 }
+
+// The lantern's beam makes the doorway a little paler than its paint.
+fn is_doorway(pixel: TestColor) -> Bool { pixel.r == 255 and pixel.g >= 217 and pixel.b < 180 }
+
+// Returns how far each side of a drawing is outside the rectangle that it should fill.
+fn overhang(viewer: Viewer, rect: Rect, is_drawn: fn(TestColor) -> Bool) -> Rect {
+  // Lit paint can be the color of her coat, or of the doorway.
+  scene = viewer.run.scene(viewer.street)
+  solids = viewer.street.surfaces.filter(it => scene.is_solid(it))
+  var xs = List<Int>(), ys = List<Int>()
+  for x in rect.left - 300..=rect.right + 300 by 40 {
+    for y in rect.bottom - 300..=rect.top + 300 by 40 {
+      if solids.any(it => it.rect.overlaps(around(x, y, viewer.lens.grain))) { continue }
+      if is_drawn(viewer.color_at(x, y)) {
+        xs.push(x)
+        ys.push(y)
+      }
+    }
+  }
+
+  expect xs.size > 50
+  (xs, ys) = (xs.sorted(), ys.sorted())
+  Rect {
+    left: rect.left - xs[0],
+    right: xs[xs.size - 1] - rect.right,
+    bottom: rect.bottom - ys[0],
+    top: ys[ys.size - 1] - rect.top,
+  }
+}
+
+// Her head and feet are at the ends of her body. She is narrower than it when her arms are down.
+fn expect_her_in_her_body(viewer: Viewer) {
+  over = overhang(viewer, viewer.run.runner.body, pixel => [coat, skin, hair].has(pixel))
+  expect -100 <= over.top <= 20 and -100 <= over.bottom <= 20
+  expect -150 <= over.left <= 100 and -150 <= over.right <= 100
+}
+
+fn pose_of(runner: Runner) -> (Footing, Bool, Bool) {
+  (runner.footing, runner.speed_y > 0, runner.faces_left)
+}
+
+test "she is drawn in her body in every pose of a run, and the door is drawn where she gets home" {
+  set_time_limit(240s)
+  way = way_through(1)
+  var viewer = Viewer(1, :close), poses = Set<(Footing, Bool, Bool)>()
+  for tick in 0..way.ticks() by search.stride {
+    if poses.has(pose_of(way.poses[tick])) { continue }
+    poses.add(pose_of(way.poses[tick]))
+    viewer.follow(way.route, tick)
+    expect_her_in_her_body(viewer)
+  }
+
+  expect poses.size >= 6
+
+  viewer.follow(way.route, (way.ticks() / search.stride - 5) * search.stride)
+  over = overhang(viewer, viewer.street.door, is_doorway)
+  for side in [over.left, over.right, over.bottom, over.top] { expect -60 <= side <= 20 }
+}
