@@ -1,7 +1,8 @@
 import test_tabs { css, open_blank_tab, role, wait }
 import time
-import ./playing { open_game, play, save_route, saved_text, slower_way, way_through }
+import ./playing { open_game, play, play_from, save_route, saved_text, slower_way, way_through }
 import ./rules/route
+import ./rules/runner { Keys }
 
 with test_tabs
 
@@ -43,6 +44,22 @@ test "a faster run is announced, saved key for key, and is there after a reload"
   expect tab.is_visible("No best time yet")
   tab.visit("/?street=2")
   expect tab.is_visible("Your best: 43.60 s")
+}
+
+// This tab never hears of the other's saves, as happens when it has been frozen in the background.
+test "a run doesn't overwrite a faster one, or another street's, that another tab saved meanwhile" {
+  set_time_limit(240s)
+  (fast, slow) = (way_through(2).route, slower_way(2).route)
+  tab = open_game("/?street=2")
+  tab.click("Run home")
+  held = play_from(tab, Keys {}, slow[..2400])
+  theirs = saved_text(2, fast).replace("]]", `],[1,"` + route.spell(way_through(1).route) + `"]]`)
+  tab.store(:local, "best-runs", theirs, is_heard: false)
+  _ = play_from(tab, held, slow[2400..])
+  wait(1200ms)
+  expect tab.texts(css(".time")) == ["47.40 s"]
+  expect tab.texts(css(".verdicts .best")) == ["3.80 s behind your best"]
+  expect tab.stored(:local, "best-runs") == theirs
 }
 
 // After 6 seconds, the saved run is in the subway at 42.0 m, and the lamplighter is climbing the
