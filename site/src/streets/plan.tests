@@ -9,6 +9,13 @@ test "a number always gives the same street, and the next gives another" {
   expect name_of(1) == "Lantern Row" and name_of(2) == "Magpie Lane"
 }
 
+// What's proved of a street says nothing of a number that the builder panics on, so all are tried.
+test "every number gives a street, with all its blocks" {
+  set_time_limit(120s)
+  first = 1 + each(0..9) * 111_111
+  for number in first..first + 111_111 { expect street_for(number).corners.size == 12 }
+}
+
 test "no two surfaces overlap" (number: Number) {
   surfaces = street_for(number).surfaces
   for i, surface in surfaces {
