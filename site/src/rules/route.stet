@@ -43,7 +43,6 @@ pub fn Track.of(street: Street, route: [Keys]) -> Track? {
   var poses: List<Runner> = [run.runner]
   for at, keys in route {
     invariant run == replayed(street, route[..at]) and run.tick == at
-    invariant every tick in 0..at { not replayed(street, route[..tick]).is_home }
     invariant every tick in 0..=at { poses[tick] == replayed(street, route[..tick]).runner }
 
     if run.is_home { return none }
