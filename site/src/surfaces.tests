@@ -5,6 +5,7 @@ import ./playing { way_through }
 import ./rules/color { Color }
 import ./rules/dawn { second }
 import ./rules/rect { Rect }
+import ./rules/scene { Scene }
 import ./rules/street { Surface }
 import ./viewing { Viewer }
 
@@ -118,4 +119,25 @@ test "what's around her is drawn as it is, all the way home" {
     viewer.follow(route, tick)
     expect expect_surfaces_as_they_are(viewer) > 10
   }
+}
+
+// Solid paving that's about to give way has black stitches, which nothing else on it comes near to.
+fn shows_a_warning(viewer: Viewer, paving: Rect) -> Bool {
+  xs = stretches(paving.left, paving.right, viewer.lens.grain)[1]
+  xs.any(x => reading(viewer.color_at(x, paving.top - 70), blackest: 8) == color.black)
+}
+
+// The traffic signals swap one tick before daylight comes to the road. That's enough to drop her
+// into it, and it then waits until she has fallen through.
+test "just before daybreak, there's a warning on the paving that's about to give way, and no other" {
+  set_time_limit(240s)
+  var viewer = Viewer(1, :whole_street)
+  viewer.idle_until(dawn.daybreak - second / 2)
+  now = viewer.run.scene(viewer.street)
+  paving = viewer.street.surfaces.filter(
+    it => it.kind == :paving and it.rect.top == 0 and now.is_solid(it)
+  )
+  giving_way = paving.filter(it => not Scene { ..now, tick: dawn.daybreak }.is_solid(it))
+  expect giving_way.size == 8
+  expect paving.filter(it => shows_a_warning(viewer, it.rect)) == giving_way
 }
