@@ -8,9 +8,6 @@ import ../rules/rect { Rect }
 import ../rules/scene { Scene }
 import ../rules/street { Surface }
 
-// A surface's outline crawls for this many ticks before it changes.
-const warning_ticks = 45
-
 pub fn draw(pen: Pen, camera: Camera, scene: Scene) {
   for surface in scene.street.surfaces {
     if not camera.sees(surface.rect.left, surface.rect.right) { continue }
@@ -21,19 +18,13 @@ pub fn draw(pen: Pen, camera: Camera, scene: Scene) {
     if not is_black { trim(pen, surface) }
 
     // The stitches on a black surface show its paint, so the player can tell what would light it.
-    is_changing = is_black == will_reflect(scene, surface) or scene.is_waiting(surface)
-    if is_changing {
+    if scene.is_about_to_change(surface) or scene.is_waiting(surface) {
       thread = Ink.of(if is_black { surface.paint } else { color.black })
       stitch(pen, surface.rect, thread.css(), 90, scene.tick * 18)
     } else if is_black {
       stitch(pen, surface.rect, Ink.of(surface.paint).css(alpha: 0.6), 40, 0)
     }
   }
-}
-
-fn will_reflect(scene: Scene, surface: Surface) -> Bool {
-  light = scene.street.light_on(surface.rect, scene.tick + warning_ticks)
-  surface.paint.under(light) != color.black
 }
 
 fn stitch(pen: Pen, rect: Rect, thread: Str, width: Int, offset: Int) {

@@ -4,6 +4,9 @@ import ./color { Color, Primary }
 import ./rect { Rect }
 import ./street { Street, Surface }
 
+// The player is warned for this many ticks before a surface changes.
+const warning_ticks = 45
+
 // The runner's shadow keeps the light off whatever she's inside, so it waits until she is clear.
 pub data Scene { street: read Street, tick: Int, shadow: Rect }
 
@@ -39,6 +42,20 @@ pub fn Scene.is_solid(self, surface: Surface) -> Bool {
 
 // Whether the surface would be solid if the runner weren't in it.
 pub fn Scene.is_waiting(self, surface: Surface) -> Bool {
-  surface.rect.overlaps(@shadow)
-    and surface.paint.under(@street.light_on(surface.rect, @tick)) != color.black
+  surface.rect.overlaps(@shadow) and @reflects_at(surface, @tick)
+}
+
+pub fn Scene.is_about_to_change(self, surface: Surface) -> Bool {
+  // Nothing gives way or closes without a full warning, even for one tick, and no warning is false.
+  claim if not surface.rect.overlaps(@shadow) {
+    result == (any later in @tick..=@tick + warning_ticks {
+      Scene { ..self, tick: later }.is_solid(surface) != @is_solid(surface)
+    })
+  }
+
+  @reflects_at(surface, @tick + warning_ticks) != @reflects_at(surface, @tick)
+}
+
+fn Scene.reflects_at(self, surface: Surface, tick: Int) -> Bool {
+  surface.paint.under(@street.light_on(surface.rect, tick)) != color.black
 }
