@@ -53,9 +53,16 @@ pub fn Scene.is_about_to_change(self, surface: Surface) -> Bool {
     })
   }
 
-  @reflects_at(surface, @tick + warning_ticks) != @reflects_at(surface, @tick)
+  reflects_now = @reflects_at(surface, @tick)
+  for later in @tick..=@tick + warning_ticks {
+    if @reflects_at(surface, later) != reflects_now { return true }
+  }
+
+  false
 }
 
 fn Scene.reflects_at(self, surface: Surface, tick: Int) -> Bool {
+  claim surface.rect.overlaps(@shadow) or result == Scene { ..self, tick }.is_solid(surface)
+
   surface.paint.under(@street.light_on(surface.rect, tick)) != color.black
 }
