@@ -38,6 +38,16 @@ test "the pads are only there for fingers" {
   expect tab.count(css(".pads")) == 0
 }
 
+test "she stops when the thumb is lifted, though a key has hidden the pads" {
+  tab = open_phone(360, 700)
+  tab.tap("Run home")
+  tab.finger_down(css(".steer"), 150.0, 70.0)
+  tab.press("m")
+  tab.finger_up()
+  wait(500ms)
+  expect tab.attribute(css("i.her"), "style") == "left: 0%;"
+}
+
 test "every control of the menu is on a small screen, whichever way up it is" {
   (width, height) = each((320, 568), (667, 340))
   tab = open_phone(width, height)
