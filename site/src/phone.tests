@@ -48,6 +48,46 @@ test "she stops when the thumb is lifted, though a key has hidden the pads" {
   expect tab.attribute(css("i.her"), "style") == "left: 0%;"
 }
 
+type Interruption = a_key | a_touch | a_pause | a_restart | another_tab | a_turn
+
+fn interrupt(tab: BrowserTab, by: Interruption) {
+  match by {
+    :a_key => tab.press("g")
+    :a_touch => {
+      tab.finger_down(css("canvas"), 180.0, 200.0, finger: 2)
+      tab.finger_up(finger: 2)
+    }
+    :a_pause => tab.press("p")
+    :a_restart => tab.press("r")
+    :another_tab => {
+      tab.hide()
+      tab.show()
+    }
+    :a_turn => tab.resize(700, 360)
+  }
+}
+
+// The cases share a tab, since opening one takes longer than any of them.
+test "a key or a thumb that's let go stops her, whatever happened while it was down" {
+  set_time_limit(120s)
+  tab = open_phone(360, 700)
+  tab.tap("Run home")
+  for by in Interruption.all {
+    for is_thumb in [true, false] {
+      tab.resize(360, 700)
+      tab.tap("Start again")
+      if is_thumb { tab.finger_down(css(".steer"), 150.0, 70.0) } else { tab.key_down("right") }
+      interrupt(tab, by)
+      if is_thumb { tab.finger_up() } else { tab.key_up("right") }
+      if tab.is_visible("Paused") { tab.tap("Go on") }
+      tab.press("space")
+      wait(300ms)
+      expect tab.texts(role(:timer)) == ["0.30"]
+      expect (by, is_thumb, tab.attribute(css("i.her"), "style")) == (by, is_thumb, "left: 0%;")
+    }
+  }
+}
+
 test "every control of the menu is on a small screen, whichever way up it is" {
   (width, height) = each((320, 568), (667, 340))
   tab = open_phone(width, height)
