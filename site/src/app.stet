@@ -12,6 +12,8 @@ view Page() {
     class="dark"
     tabindex="-1"
     on.pointerdown={touch.notice_pointer(event)}
+    on.pointerup={touch.lift(event)}
+    on.pointercancel={touch.lift(event)}
     on.keydown={
       touch.notice_key(event)
       keyboard.key_down(event)

@@ -12,6 +12,9 @@ pub fn notice_key(event: KeyEvent) {
   if not event.in_text_field { @is_in_use = false }
 }
 
+// The whole page listens for this, since the pads may go while a thumb is still on one.
+pub fn lift(event: PointerEvent) { game.release(finger(event)) }
+
 fn finger(event: PointerEvent) -> Text { "pointer {event.id}" }
 
 // Left and right are one pad, so that a thumb can slide from one to the other.
@@ -23,8 +26,6 @@ pub view Pads() {
   <div
     class="pads"
     aria-hidden="true"
-    on.pointerup={game.release(finger(event))}
-    on.pointercancel={game.release(finger(event))}
     on.contextmenu={event.prevent_default()}
   >
     <div
