@@ -3,7 +3,7 @@ import test_tabs { TestColor }
 import ./ghosts/search
 import ./playing { way_through }
 import ./rules/rect { Rect }
-import ./rules/runner { Footing, Runner }
+import ./rules/runner { Footing, Keys, Runner }
 import ./viewing { Viewer, around }
 
 with test_tabs
@@ -68,4 +68,14 @@ test "she is drawn in her body in every pose of a run, and the door is drawn whe
   viewer.follow(way.route, (way.ticks() / search.stride - 5) * search.stride)
   over = overhang(viewer, viewer.street.door, is_doorway)
   for side in [over.left, over.right, over.bottom, over.top] { expect -60 <= side <= 20 }
+}
+
+// She jumps away from the street lamp, whose glass is the color of her coat.
+test "she keeps rising while Space is held, though another jump key goes down" {
+  leap = List.filled(12, Keys { steer: :left, is_jumping: true })
+  var viewer = Viewer(1, :close)
+  viewer.follow(leap, 6)
+  viewer.tab.key_down("up")
+  viewer.follow(leap, 12)
+  expect_her_in_her_body(viewer)
 }
