@@ -1,3 +1,6 @@
+import ../rules/run { Run }
+import ../streets/plan
+
 test "the later direction wins, until it's let go" {
   var controls = Controls()
   controls.press("KeyD", :right)
@@ -35,4 +38,32 @@ test "letting go and pressing again between two ticks is a new jump, but a key's
   controls.press("Space", :jump)
   expect not controls.next_keys().is_jumping
   expect controls.next_keys().is_jumping
+}
+
+type Finger = first | second | third
+
+// The first finger starts a jump. In each tick, some fingers go down or up, but never the last one
+// that's holding it.
+fn height_of_jump(changes: [List<Finger>]) -> Int {
+  street = plan.street_for(1)
+  var controls = Controls(), run = Run {}, highest = 0
+  controls.press(Finger.first.name, :jump)
+  for tick in 0..30 {
+    for finger in changes.get(tick) else [] {
+      if not controls.is_down(finger.name) {
+        controls.press(finger.name, :jump)
+      } else if controls.holds.size > 1 {
+        controls.release(finger.name)
+      }
+    }
+
+    run.step(street, controls.next_keys())
+    highest = max(highest, run.runner.body.bottom)
+  }
+
+  highest
+}
+
+test "a jump is a full one as long as some key holds it" (changes: List<List<Finger>>) {
+  expect height_of_jump(changes) == 3685
 }
