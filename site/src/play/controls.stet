@@ -20,12 +20,14 @@ pub type Controls { holds: List<Hold> = [], is_jump_owed: Bool = false, was_jump
 
 pub fn Controls.new() -> Controls { Controls {} }
 
-pub fn Controls.press(edit self, source: Str, button: Button) {
+// A new jump begins by letting go, which would cut a leap short. So while she's leaping, another
+// key for jump only joins the one that's held.
+pub fn Controls.press(edit self, source: Str, button: Button, is_leaping: Bool = false) {
   hold = Hold { source, button }
   if @holds.has(hold) { return }
   @release(source)
+  if button == :jump and not (is_leaping and @is_held(:jump)) { @is_jump_owed = true }
   @holds.push(hold)
-  if button == :jump { @is_jump_owed = true }
 }
 
 pub fn Controls.release(edit self, source: Str) { @holds.retain(hold => hold.source != source) }

@@ -40,6 +40,15 @@ test "letting go and pressing again between two ticks is a new jump, but a key's
   expect controls.next_keys().is_jumping
 }
 
+test "two keys can take turns at jumping, though one goes down before the other is up" {
+  var controls = Controls()
+  controls.press("Space", :jump)
+  expect controls.next_keys().is_jumping
+  controls.press("KeyW", :jump)
+  expect not controls.next_keys().is_jumping
+  expect controls.next_keys().is_jumping
+}
+
 type Finger = first | second | third
 
 // The first finger starts a jump. In each tick, some fingers go down or up, but never the last one
@@ -51,7 +60,7 @@ fn height_of_jump(changes: [List<Finger>]) -> Int {
   for tick in 0..30 {
     for finger in changes.get(tick) else [] {
       if not controls.is_down(finger.name) {
-        controls.press(finger.name, :jump)
+        controls.press(finger.name, :jump, is_leaping: run.runner.is_leaping())
       } else if controls.holds.size > 1 {
         controls.release(finger.name)
       }

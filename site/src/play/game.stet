@@ -81,7 +81,7 @@ pub fn back_out() {
 
 pub fn press(source: Str, button: Button) {
   if not @is_playing { return }
-  @controls.press(source, button)
+  @controls.press(source, button, is_leaping: @run.runner.is_leaping())
   @phase = :running
 }
 

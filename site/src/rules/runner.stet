@@ -67,6 +67,9 @@ pub fn Runner.x(self) -> Int {
   @body.left + width / 2
 }
 
+// Whether she's rising in a jump that letting go would cut short.
+pub fn Runner.is_leaping(self) -> Bool { @last_footing == :ground and @speed_y > hop_speed }
+
 // She moves across first and then up or down, so this is where her path turns.
 pub spec fn elbow(from: Rect, to: Rect) -> Rect { Rect { ..from, left: to.left, right: to.right } }
 
@@ -156,7 +159,7 @@ fn Runner.steer(edit self, steer: Steer) {
 fn Runner.fall(edit self, keys: Keys) {
   is_sliding = (@footing, keys.steer) is (:wall_on_left, :left) | (:wall_on_right, :right)
   @speed_y = max(@speed_y - gravity, if is_sliding { -fastest_wall_slide } else { -fastest_fall })
-  if not keys.is_jumping and @last_footing == :ground { @speed_y = min(@speed_y, hop_speed) }
+  if not keys.is_jumping and @is_leaping() { @speed_y = hop_speed }
 }
 
 fn Runner.jump(edit self, is_jumping: Bool) {
