@@ -20,6 +20,14 @@ test "the lamplighter gets home before daybreak, and then finds another way for 
   expect legs_of(street).count(leg => main_floor(other, leg) != main_floor(rival, leg)) >= 3
 }
 
+test "her other way differs in most blocks, even where those ways are hard to find" {
+  set_time_limit(120s)
+  street = street_for(270_119)
+  rival = track_for(street, none)
+  other = track_for(street, rival)
+  expect legs_of(street).count(leg => main_floor(other, leg) != main_floor(rival, leg)) >= 8
+}
+
 test "a block can be crossed promptly, whenever she comes to it" (
   number: Number,
   block: u8,
