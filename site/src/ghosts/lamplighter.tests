@@ -28,6 +28,32 @@ test "her other way differs in most blocks, even where those ways are hard to fi
   expect legs_of(street).count(leg => main_floor(other, leg) != main_floor(rival, leg)) >= 8
 }
 
+// Returns the heights that she stands at, midway along the leg.
+fn floors_of(street: Street, take run: Run, leg: Leg, route: [Keys]) -> Set<Int> {
+  var floors = Set<Int>()
+  for keys in route {
+    run.step(street, keys)
+    is_standing = run.runner.footing == :ground and leg.is_midway(run.runner.x())
+    if is_standing { floors.add(run.runner.body.bottom) }
+  }
+
+  floors
+}
+
+test "wherever a patient search finds a prompt way off her rival's floor, so does she" {
+  set_time_limit(240s)
+  street = street_for(each(1, 2, 270_109, 270_344))
+  rival = track_for(street, none)
+  for i, leg in legs_of(street) {
+    floor = main_floor(rival, leg) else continue
+    start = Run { runner: Runner(leg.from, 0), tick: i * 4 * second, corner: leg.from }
+    known = search.cross(street, start, Leg { ..leg, avoided_floor: floor }, 30_000) else continue
+    if known.size > 7 * second { continue }
+    hers = cross_apart(street, start, leg, rival)
+    expect (i, hers.map(keys => floors_of(street, start, leg, keys).has(floor))) == (i, false)
+  }
+}
+
 test "a block can be crossed promptly, whenever she comes to it" (
   number: Number,
   block: u8,
