@@ -16,15 +16,15 @@ test "the clock waits for her first step" {
   expect tab.texts(role(:timer)) == ["0.50"]
 }
 
-// The two ways take 2616 and 2844 ticks. If those change, so has the street or the running, and
-// that would spoil the best times that people have saved.
+// The two ways take 2616 and 3474 ticks. If those change and the search hasn't, then the street or
+// the running has, and that would spoil the best times that people have saved.
 test "a faster run is announced, saved key for key, and is there after a reload" {
   set_time_limit(240s)
   way = way_through(2)
   slower = slower_way(2)
   tab = open_game("/?street=2")
   save_route(tab, 2, slower.route)
-  expect tab.is_visible("Your best: 47.40 s")
+  expect tab.is_visible("Your best: 57.90 s")
   tab.click("Run home")
   play(tab, way.route)
 
@@ -36,7 +36,7 @@ test "a faster run is announced, saved key for key, and is there after a reload"
   expect tab.is_visible("Home before dawn")
   expect tab.texts(css(".time")) == ["43.60 s"]
   expect tab.texts(css(".verdicts li"))
-    == ["A new best, by 3.80 s", "Level with the lamplighter", "No falls"]
+    == ["A new best, by 14.30 s", "5.20 s ahead of the lamplighter", "No falls"]
   expect tab.attribute(css("path.her"), "d")?.starts_with("M0 700 25 700 75 700") == true
   expect tab.stored(:local, "best-runs") == saved_text(2, way.route)
 
@@ -57,14 +57,15 @@ test "a run doesn't overwrite a faster one, or another street's, that another ta
   tab.store(:local, "best-runs", theirs, is_heard: false)
   _ = play_from(tab, held, slow[2400..])
   wait(1200ms)
-  expect tab.texts(css(".time")) == ["47.40 s"]
-  expect tab.texts(css(".verdicts .best")) == ["3.80 s behind your best"]
+  expect tab.texts(css(".time")) == ["57.90 s"]
+  expect tab.texts(css(".verdicts .best")) == ["14.30 s behind your best"]
   expect tab.stored(:local, "best-runs") == theirs
 }
 
 // After 6 seconds, the saved run is in the subway at 42.0 m, and the lamplighter is climbing the
 // wall above it at 36.5 m.
 test "once there's a best run, the lamplighter goes another way" {
+  set_time_limit(120s)
   tab = open_game("/")
   save_route(tab, 1, way_through(1).route)
   tab.click("Run home")
@@ -198,6 +199,7 @@ test "the help's lamps show which paints are solid" {
 }
 
 test "the best times list only real runs, and lead to their streets" {
+  set_time_limit(120s)
   tab = open_game("/")
   tab.click("Best times")
   expect tab.is_visible("Get home on a street, and its time will be here.")

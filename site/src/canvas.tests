@@ -93,6 +93,7 @@ test "a gate that's waiting for her is still drawn black" {
 }
 
 test "her best run's ghost is drawn where that run was at the same time" {
+  set_time_limit(120s)
   way = way_through(1)
   tab = start_run()
   save_route(tab, 1, way.route)

@@ -1,6 +1,7 @@
 // The lamplighter is a ghost who knows every street. Once the player has a best run, she goes
 // another way wherever she can find one.
 import ./search { Leg }
+import ../rules/dawn
 import ../rules/route { Track }
 import ../rules/run { Run }
 import ../rules/runner { Keys }
@@ -9,8 +10,10 @@ import ../rules/street { Street }
 // She stops to look at each street lamp, which lets a player keep up with her.
 const pause_ticks = 6 * search.stride
 
-const tries_for_another_way = 2500
-const tries_for_any_way = 30_000
+// Another way through a block may take this long. With no limit, she might wait for daylight.
+const longest_detour = 7 * dawn.second
+
+const tries_per_leg = 30_000
 
 // The search only proposes a route. It becomes a track by being played on the whole street.
 pub fn find_way(street: Street, rival: Track?) -> Track? {
@@ -21,7 +24,7 @@ pub fn find_way(street: Street, rival: Track?) -> Track? {
     }
 
     other_way = if rival is some(track) { cross_apart(street, run, leg, track) } else { none }
-    keys = other_way else try search.cross(street, run, leg, tries_for_any_way)
+    keys = other_way else try search.cross(street, run, leg, tries_per_leg)
     play(street, keys, edit run, edit route)
   }
 
@@ -40,7 +43,8 @@ fn is_at_lamp(run: Run, corner: Int) -> Bool {
 
 fn cross_apart(street: Street, run: Run, leg: Leg, rival: Track) -> List<Keys>? {
   avoided_floor = try main_floor(rival, leg)
-  search.cross(street, run, Leg { ..leg, avoided_floor }, tries_for_another_way)
+  deadline = run.tick + longest_detour
+  search.cross(street, run, Leg { ..leg, avoided_floor, deadline }, tries_per_leg)
 }
 
 // The height that a run spent longest standing at, between two corners.

@@ -63,7 +63,7 @@ test "a block can be crossed promptly, whenever she comes to it" (
   legs = legs_of(street)
   leg = legs[Int(block) % legs.size]
   start = Run { runner: Runner(leg.from, 0), tick: Int(time) * full_day / 255, corner: leg.from }
-  keys = search.cross(street, start, leg, tries_for_any_way) else panic("no way was found")
+  keys = search.cross(street, start, leg, tries_per_leg) else panic("no way was found")
   expect keys.size < 10 * second
 }
 
@@ -81,5 +81,5 @@ test "dawn never shuts her in" (number: Number, block: u8, blunders: List<(Steer
   if run.is_home { return }
   legs = legs_of(street)
   leg = legs.last_where(it => it.from <= run.runner.x()) else legs[0]
-  expect search.cross(street, run, leg, tries_for_any_way) is not none
+  expect search.cross(street, run, leg, tries_per_leg) is not none
 }

@@ -2,7 +2,7 @@
 // so it can't find a way that the player couldn't take.
 import ../rules/rect { Rect, meter }
 import ../rules/run { Run }
-import ../rules/runner { Keys }
+import ../rules/runner { Keys, top_speed }
 import ../rules/street { Street }
 
 // The keys change only this often, which is about as fast as a person's fingers.
@@ -23,8 +23,9 @@ const lowest_floor = -3 * meter
 // She can't help standing on the pavement near a corner, so that's never off limits.
 pub const corner_reach = 5 * meter
 
-// A stretch of street from one corner to the next, and perhaps a floor to keep off there.
-pub data Leg { from: Int, to: Int, avoided_floor: Int? = none }
+// A stretch of street from one corner to the next, and perhaps a floor to keep off there and a
+// tick to be across by.
+pub data Leg { from: Int, to: Int, avoided_floor: Int? = none, deadline: Int? = none }
 
 pub fn Leg.is_midway(self, x: Int) -> Bool { @from + corner_reach < x < @to - corner_reach }
 
@@ -40,6 +41,7 @@ pub fn cross(whole_street: Street, start: Run, leg: Leg, tries: Int) -> List<Key
     (_, at) = try frontier.pop((a, b) => a < b)
     for keys in choices {
       run = after_stride(street, nodes[at].run, keys, leg) else continue
+      if is_too_late(run, leg) { continue }
       is_standing_still = run.runner == nodes[at].run.runner and keys == Keys {}
       if seen.has(likeness(run)) and not is_standing_still { continue }
       seen.add(likeness(run))
@@ -72,6 +74,12 @@ fn after_stride(street: Street, before: Run, keys: Keys, leg: Leg) -> Run? {
   }
 
   run
+}
+
+// Whether she would miss the deadline even at top speed.
+fn is_too_late(run: Run, leg: Leg) -> Bool {
+  deadline = leg.deadline else return false
+  run.tick + (leg.to - meter - run.runner.x()) / top_speed > deadline
 }
 
 fn has_crossed(street: Street, run: Run, leg: Leg) -> Bool {
