@@ -1,0 +1,27 @@
+// The table of best times, for a player who has many.
+import test_tabs { BrowserTab, css, role, wait }
+import ./playing { open_game, way_through }
+import ./rules/route
+
+with test_tabs
+
+// Street 1, which is open, has no best.
+fn open_with_bests(last: Int) -> BrowserTab {
+  var entries = List<Text>()
+  for number in reverse 2..=last {
+    entries.push("[{number},\"{route.spell(way_through(number).route)}\"]")
+  }
+
+  tab = open_game("/")
+  tab.store(:local, "best-runs", `{"routes":[` + entries.join(",") + "]}")
+  tab
+}
+
+test "a long list opens at its top" {
+  set_time_limit(120s)
+  tab = open_with_bests(9)
+  tab.resize(667, 340)
+  tab.click("Best times")
+  wait(500ms)
+  expect tab.bounding_box(role(:heading, "Best times")).y > 0.0
+}
