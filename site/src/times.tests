@@ -25,3 +25,31 @@ test "a long list opens at its top" {
   wait(500ms)
   expect tab.bounding_box(role(:heading, "Best times")).y > 0.0
 }
+
+// This closes the dialog afterward.
+fn expect_title_and_focus_in_sight(tab: BrowserTab) {
+  wait(500ms)
+  frame = tab.bounding_box(role(:dialog))
+  for part in tab.bounding_boxes(css("dialog h2, dialog th, dialog :focus")) {
+    expect frame.y <= part.y and part.y + part.height <= frame.y + frame.height
+  }
+
+  tab.press("escape")
+}
+
+test "on a small screen, a dialog opens with its title and its focus in sight" {
+  set_time_limit(120s)
+  tab = open_with_bests(13)
+  for (width, height) in [(320, 568), (667, 340), (568, 280)] {
+    tab.resize(width, height)
+    for sheet in ["How to play", "Best times"] {
+      tab.click(sheet)
+      expect_title_and_focus_in_sight(tab)
+    }
+
+    tab.click("Run home")
+    tab.click("Pause")
+    expect_title_and_focus_in_sight(tab)
+    tab.press("escape")
+  }
+}
