@@ -37,6 +37,7 @@ pub view Times(on.close) {
     <data_table.Table
       table={@table}
       label="Best times"
+      class="times"
       cards={false}
       empty="Get home on a street, and its time will be here."
     >
