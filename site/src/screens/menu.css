@@ -1,5 +1,5 @@
 .menu {
-  position: absolute; inset: 0;
+  position: absolute; inset: 0; overflow: auto;
   display: flex; flex-direction: column; justify-content: space-between;
   text-align: center;
 }
