@@ -53,3 +53,20 @@ test "on a small screen, a dialog opens with its title and its focus in sight" {
     tab.press("escape")
   }
 }
+
+// A test's clock stands still while the page works, so rows that appear together are one stall.
+test "the list fills from the top, and the page is free between one run's replay and the next" {
+  set_time_limit(120s)
+  tab = open_with_bests(6)
+  tab.click("Best times")
+  var listed = 0
+  for _ in 0..20 {
+    numbers = tab.texts(css("td:nth-child(2)")).filter(it => not it.is_empty())
+    expect numbers.size <= listed + 1
+    expect numbers == List.filled_by(numbers.size, i => "{i + 2}")
+    listed = numbers.size
+    wait(1ms)
+  }
+
+  expect listed == 5
+}
