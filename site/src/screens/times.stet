@@ -18,14 +18,30 @@ fn row_for(key: Int) -> Row? {
 }
 
 pub view Times(on.close) {
-  live rows = rivals.saved.value.routes.keys().filter_map(key => row_for(key))
+  var rows = List<Row>()
+  var is_complete = false
+
+  // A year of streets takes seconds to replay, so the page gets a turn after each one.
+  task fill {
+    restart on rivals.saved.value
+
+    @rows = []
+    @is_complete = false
+    for key in rivals.saved.value.routes.keys().sorted() {
+      await sleep(1ms)
+      if row_for(key) is some(row) { @rows.push(row) }
+    }
+
+    @is_complete = true
+  }
+
   live columns = [
     data_table.column("name", "Street"),
     data_table.column("number", "Number", numeric: true),
     data_table.column("ticks", "Best time", numeric: true),
   ]
   live table = data_table.table(
-    @rows,
+    if @is_complete or not @rows.is_empty() { @rows } else { none },
     row => "{row.number}",
     @columns,
     default_sort: "number",
@@ -57,6 +73,9 @@ pub view Times(on.close) {
         }
       }
     </data_table.Table>
-    <footer><button class="primary" autofocus on.click={on.close()}>"Close"</button></footer>
+    <footer>
+      <span role="status">if not @is_complete { "More are on the way…" }</span>
+      <button class="primary" autofocus on.click={on.close()}>"Close"</button>
+    </footer>
   </dialog.Dialog>
 }
