@@ -23,6 +23,12 @@ pub fn Scene.color_of(self, surface: Surface) -> Color {
   surface.paint.under(@street.light_on(surface.rect, @tick))
 }
 
+spec fn would_be_solid(street: Street, surface: Surface, tick: Int) -> Bool {
+  any primary: Primary {
+    surface.paint.has(primary) and street.brings(primary, surface.rect, tick)
+  }
+}
+
 pub fn Scene.is_solid(self, surface: Surface) -> Bool {
   // The picture and the collisions agree.
   claim result == (@color_of(surface) != color.black)
@@ -31,38 +37,36 @@ pub fn Scene.is_solid(self, surface: Surface) -> Bool {
   claim if surface.rect.overlaps(@shadow) { not result }
 
   // Anything else is solid exactly when it reflects a color of the light that reaches it.
-  claim if not surface.rect.overlaps(@shadow) {
-    result == (any primary: Primary {
-      surface.paint.has(primary) and @street.brings(primary, surface.rect, @tick)
-    })
-  }
+  claim if not surface.rect.overlaps(@shadow) { result == would_be_solid(@street, surface, @tick) }
 
   @color_of(surface) != color.black
 }
 
 // Whether the surface would be solid if the runner weren't in it.
 pub fn Scene.is_waiting(self, surface: Surface) -> Bool {
-  surface.rect.overlaps(@shadow) and @reflects_at(surface, @tick)
+  claim result == (would_be_solid(@street, surface, @tick) and not @is_solid(surface))
+
+  surface.rect.overlaps(@shadow) and reflects(@street, surface, @tick)
 }
 
 pub fn Scene.is_about_to_change(self, surface: Surface) -> Bool {
   // Nothing gives way or closes without a full warning, even for one tick, and no warning is false.
-  claim if not surface.rect.overlaps(@shadow) {
-    result == (any later in @tick..=@tick + warning_ticks {
-      Scene { ..self, tick: later }.is_solid(surface) != @is_solid(surface)
-    })
-  }
+  claim result == (any later in @tick..=@tick + warning_ticks {
+    would_be_solid(@street, surface, later) != would_be_solid(@street, surface, @tick)
+  })
 
-  reflects_now = @reflects_at(surface, @tick)
+  // This is asked of every surface in every frame, so its lamps are found just once.
+  lighting = @street.lighting_of(surface.rect)
+  reflects_now = reflects(lighting, surface, @tick)
   for later in @tick..=@tick + warning_ticks {
-    if @reflects_at(surface, later) != reflects_now { return true }
+    if reflects(lighting, surface, later) != reflects_now { return true }
   }
 
   false
 }
 
-fn Scene.reflects_at(self, surface: Surface, tick: Int) -> Bool {
-  claim surface.rect.overlaps(@shadow) or result == Scene { ..self, tick }.is_solid(surface)
+fn reflects(street: Street, surface: Surface, tick: Int) -> Bool {
+  claim result == would_be_solid(street, surface, tick)
 
-  surface.paint.under(@street.light_on(surface.rect, tick)) != color.black
+  surface.paint.under(street.light_on(surface.rect, tick)) != color.black
 }

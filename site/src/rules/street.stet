@@ -37,3 +37,14 @@ pub fn Street.light_on(self, rect: Rect, tick: Int) -> Color {
 
   light
 }
+
+// A street with nothing in it but the lamps that touch this place.
+pub fn Street.lighting_of(self, rect: Rect) -> Street {
+  claim every tick: Int {
+    every primary: Primary {
+      result.brings(primary, rect, tick) == @brings(primary, rect, tick)
+    }
+  }
+
+  Street { surfaces: [], lamps: @lamps.filter(lamp => lamp.beam.touches(rect)), door: @door }
+}

@@ -74,7 +74,9 @@ pub view Times(on.close) {
       }
     </data_table.Table>
     <footer>
-      <span role="status">if not @is_complete { "More are on the way…" }</span>
+      <span role="status">
+        if not @is_complete { "More are on the way…" }
+      </span>
       <button class="primary" autofocus on.click={on.close()}>"Close"</button>
     </footer>
   </dialog.Dialog>

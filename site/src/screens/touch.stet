@@ -23,11 +23,7 @@ fn steer(event: PointerEvent) {
 }
 
 pub view Pads() {
-  <div
-    class="pads"
-    aria-hidden="true"
-    on.contextmenu={event.prevent_default()}
-  >
+  <div class="pads" aria-hidden="true" on.contextmenu={event.prevent_default()}>
     <div
       class="steer"
       on.pointerdown={steer(event)}
