@@ -1,5 +1,5 @@
 // The lamplighter is a ghost who knows every street. Once the player has a best run, she goes
-// another way wherever she can find one.
+// another way wherever she can find one that isn't slow.
 import ./search { Leg }
 import ../rules/dawn
 import ../rules/route { Track }

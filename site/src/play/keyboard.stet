@@ -1,4 +1,4 @@
-// What each key does. A dialog keeps its keys to itself, so each one passes them on to here.
+// What each key does. A dialog keeps its keys to itself, so the pause and the result pass them on.
 import widgets/shortcuts { Command }
 import ./controls
 import ./game
