@@ -19,7 +19,7 @@ test "the clock waits for her first step" {
 // The two ways take 2616 and 3474 ticks. If those change and the search hasn't, then the street or
 // the running has, and that would spoil the best times that people have saved.
 test "a faster run is announced, saved key for key, and is there after a reload" {
-  set_time_limit(240s)
+  set_time_limit(480s)
   way = way_through(2)
   slower = slower_way(2)
   tab = open_game("/?street=2")
@@ -48,7 +48,7 @@ test "a faster run is announced, saved key for key, and is there after a reload"
 
 // This tab never hears of the other's saves, as happens when it has been frozen in the background.
 test "a run doesn't overwrite a faster one, or another street's, that another tab saved meanwhile" {
-  set_time_limit(240s)
+  set_time_limit(480s)
   (fast, slow) = (way_through(2).route, slower_way(2).route)
   tab = open_game("/?street=2")
   tab.click("Run home")

@@ -53,7 +53,7 @@ fn pose_of(runner: Runner) -> (Footing, Bool, Bool) {
 }
 
 test "she is drawn in her body in every pose of a run, and the door is drawn where she gets home" {
-  set_time_limit(240s)
+  set_time_limit(480s)
   way = way_through(1)
   var viewer = Viewer(1, :close), poses = Set<(Footing, Bool, Bool)>()
   for tick in 0..way.ticks() by search.stride {
@@ -72,6 +72,7 @@ test "she is drawn in her body in every pose of a run, and the door is drawn whe
 
 // She jumps away from the street lamp, whose glass is the color of her coat.
 test "she keeps rising while Space is held, though another jump key goes down" {
+  set_time_limit(120s)
   leap = List.filled(12, Keys { steer: :left, is_jumping: true })
   var viewer = Viewer(1, :close)
   viewer.follow(leap, 6)

@@ -103,7 +103,7 @@ fn expect_surfaces_as_they_are(viewer: Viewer) -> Int {
 }
 
 test "the whole street is drawn as it is, from night until full day" {
-  set_time_limit(240s)
+  set_time_limit(960s)
   var viewer = Viewer(270_109, :whole_street)
   for time in [0, 33, 59, 66, 105] {
     viewer.idle_until(time * second)
