@@ -1,0 +1,65 @@
+// What the page makes of saved bests that are damaged.
+import test_tabs { BrowserTab, css, role, wait }
+import ./playing { open_game, play, way_through }
+import ./rules/route
+import ./streets/plan { Number }
+
+with test_tabs
+
+const some_lost = "Some saved runs couldn't be read."
+const all_lost = "Your saved runs couldn't be read."
+
+fn entry(number: Number) -> Text { "[{number},\"{route.spell(way_through(number).route)}\"]" }
+
+fn saved(entries: [Text]) -> Text { `{"routes":[` + entries.join(",") + "]}" }
+
+fn reload(tab: BrowserTab) {
+  tab.reload()
+  wait(200ms)
+}
+
+fn open_with(text: Str) -> BrowserTab {
+  tab = open_game("/")
+  tab.store(:local, "best-runs", text)
+  reload(tab)
+  tab
+}
+
+fn finish(tab: BrowserTab, number: Number) {
+  tab.click("Run home")
+  play(tab, way_through(number).route)
+  wait(1200ms)
+}
+
+fn best_times(tab: BrowserTab) -> List<Text> {
+  tab.click("Best times")
+  wait(200ms)
+  tab.texts(css("td"))
+}
+
+test "a damaged entry costs only itself, also after a later save" {
+  set_time_limit(480s)
+  tab = open_with(saved([entry(1), "[3,7]"]))
+  expect tab.texts(css(".best")) == ["Your best: 41.08 s"]
+  expect tab.texts(role(:alert)) == [some_lost]
+  tab.click("Next street")
+  finish(tab, 2)
+  reload(tab)
+  expect tab.texts(role(:alert)) == []
+  expect best_times(tab) == ["Lantern Row", "1", "41.08 s", "Magpie Lane", "2", "43.60 s"]
+  expect tab.stored(:local, "best-runs") == saved([entry(1), entry(2)])
+}
+
+test "if nothing can be read, the menu says so, and a new run is still saved" {
+  set_time_limit(480s)
+  tab = open_with("not JSON")
+  expect tab.texts(role(:alert)) == [all_lost] and tab.is_visible("No best time yet")
+  finish(tab, 1)
+  reload(tab)
+  expect tab.is_visible("Your best: 41.08 s")
+}
+
+test "with nothing saved, nothing is said to be unreadable" {
+  tab = open_game("/")
+  expect tab.texts(role(:alert)) == [] and tab.is_visible("No best time yet")
+}
