@@ -8,6 +8,8 @@ import ../rules/street { Street }
 pub data Bests { routes: Map<Int, Text> = Map() }
 pub Bests is Json
 
+pub fn Bests.read(text: Str) -> Bests? { json.try_decode<Bests>(text) }
+
 // A saved route that doesn't get home, as one that was edited by hand might not, counts as none.
 pub fn Bests.track_on(self, number: Int, street: Street) -> Track? {
   // A route that was saved is found again, for as long as it gets home.

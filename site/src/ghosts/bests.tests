@@ -1,3 +1,4 @@
+import ../playing { way_through }
 import ../rules/color { white }
 import ../rules/rect { Rect }
 import ../rules/lamp { Beam, Lamp }
@@ -44,4 +45,66 @@ test "a saved route that doesn't get home is no best, however short it is" {
   expect bests.track_on(5, street) is none
   expect bests.offer(5, street, after_waiting(100)) is none
   expect bests.track_on(5, street)?.ticks() == 154
+}
+
+fn read_routes(text: Str) -> Map<Int, Text> { Bests.read(text)?.routes else Map() }
+
+fn real_bests() -> Bests {
+  Bests { routes: Map.of([1, 2, 3], number => (number, route.spell(way_through(number).route))) }
+}
+
+// Each way to drop, add or change one character near either end, and to cut the entry short there.
+// Changing the first digit gives it another entry's street.
+fn damaged_copies(entry: Str) -> List<Text> {
+  var copies = List<Text>()
+  for at in 0..entry.size {
+    if 6 <= at < entry.size - 4 { continue }
+    copies.push(entry[..at])
+    for added in ["", "[", "]", "\{", "}", "\"", ",", "\\", "\n", "1", "2", "3", "r", "я"] {
+      for rest in [entry[at..], entry[at + 1..]] { copies.push("{entry[..at]}{added}{rest}") }
+    }
+  }
+
+  copies
+}
+
+test "damage to one entry never costs another" {
+  set_time_limit(120s)
+  whole = real_bests()
+  text = json.encode(whole)
+  for damaged, letters in whole.routes {
+    entry = json.encode((damaged, letters))
+    for wreck in damaged_copies(entry) {
+      found = read_routes(text.replace(entry, wreck))
+      lost =
+        whole.routes.keys().filter(it => it != damaged and found.get(it) != whole.routes.get(it))
+      expect (wreck.first_bytes(8), lost) == (wreck.first_bytes(8), [])
+    }
+  }
+}
+
+type Scrap = open | close | brace | quote | comma | backslash | entry | words(Text)
+
+fn rubbish(scraps: [Scrap]) -> Text {
+  scraps
+    .map(scrap => match scrap {
+      :open => "["
+      :close => "]"
+      :brace => "\{"
+      :quote => "\""
+      :comma => ","
+      :backslash => "\\"
+      :entry => "[3,7]"
+      :words(words) => words
+    })
+    .join("")
+}
+
+test "an entry is read whatever is around it" (
+  before: List<Scrap>,
+  keys: List<Keys>,
+  after: List<Scrap>,
+) {
+  letters = route.spell(keys)
+  expect read_routes("{rubbish(before)}[412,\"{letters}\"]{rubbish(after)}").get(412) == letters
 }

@@ -6,7 +6,7 @@ import ../ghosts/bests { Bests }
 import ../ghosts/lamplighter { find_way }
 import ../rules/route { Track }
 
-pub live saved = storage.slot("best-runs", Bests {})
+pub live saved = storage.slot("best-runs", Bests {}, from_text: Bests.read)
 pub live best = @saved.value.track_on(address.number, address.street)
 
 // This is none for the moment that she takes to find her way.
