@@ -63,3 +63,10 @@ test "with nothing saved, nothing is said to be unreadable" {
   tab = open_game("/")
   expect tab.texts(role(:alert)) == [] and tab.is_visible("No best time yet")
 }
+
+test "a run that no longer gets home is reported on its own street" {
+  tab = open_with(saved([`[1,"rr"]`, entry(2)]))
+  expect tab.texts(role(:alert)) == [some_lost] and tab.is_visible("No best time yet")
+  tab.click("Next street")
+  expect tab.texts(role(:alert)) == [] and tab.is_visible("Your best: 43.60 s")
+}

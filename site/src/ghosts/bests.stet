@@ -4,11 +4,41 @@ import json { Json }
 import ../rules/route { Track }
 import ../rules/runner { Keys }
 import ../rules/street { Street }
+import ../streets/plan { Number }
 
-pub data Bests { routes: Map<Int, Text> = Map() }
-pub Bests is Json
+pub data Bests { routes: Map<Int, Text> = Map(), was_damaged: Bool = false }
+pub Bests is Json { skip was_damaged }
 
-pub fn Bests.read(text: Str) -> Bests? { json.try_decode<Bests>(text) }
+// An entry is saved as [412,"rrRR"]. Each is found by its own brackets and read by itself, since
+// damage to another may have left the whole no longer JSON.
+pub fn Bests.read(text: Str) -> Bests {
+  var bests = Bests {}, entries = 0
+  for piece in text.split('[') {
+    (number, letters) = entry_at_start_of(piece) else continue
+    bests.restore(number, letters)
+    entries += 1
+  }
+
+  bests.was_damaged = json.try_decode<Bests>(text)?.routes.size != entries
+  bests
+}
+
+fn entry_at_start_of(piece: Str) -> (Number, Text)? {
+  (number, letters) = try json.try_decode<(Number, Text)>("[{piece.cut(']').0}]")
+  if route.read_route(letters) is none { none } else { (number, letters) }
+}
+
+// An entry with a damaged number may name another's street, so two for one street are raced.
+fn Bests.restore(edit self, number: Number, letters: Str) {
+  if not @routes.has(number) {
+    @routes[number] = letters
+    return
+  }
+
+  street = plan.street_for(number)
+  keys = route.read_route(letters) else return
+  if Track.of(street, keys) is some(track) { _ = @offer(number, street, track) }
+}
 
 // A saved route that doesn't get home, as one that was edited by hand might not, counts as none.
 pub fn Bests.track_on(self, number: Int, street: Street) -> Track? {

@@ -47,8 +47,6 @@ test "a saved route that doesn't get home is no best, however short it is" {
   expect bests.track_on(5, street)?.ticks() == 154
 }
 
-fn read_routes(text: Str) -> Map<Int, Text> { Bests.read(text)?.routes else Map() }
-
 fn real_bests() -> Bests {
   Bests { routes: Map.of([1, 2, 3], number => (number, route.spell(way_through(number).route))) }
 }
@@ -75,7 +73,7 @@ test "damage to one entry never costs another" {
   for damaged, letters in whole.routes {
     entry = json.encode((damaged, letters))
     for wreck in damaged_copies(entry) {
-      found = read_routes(text.replace(entry, wreck))
+      found = Bests.read(text.replace(entry, wreck)).routes
       lost =
         whole.routes.keys().filter(it => it != damaged and found.get(it) != whole.routes.get(it))
       expect (wreck.first_bytes(8), lost) == (wreck.first_bytes(8), [])
@@ -106,5 +104,18 @@ test "an entry is read whatever is around it" (
   after: List<Scrap>,
 ) {
   letters = route.spell(keys)
-  expect read_routes("{rubbish(before)}[412,\"{letters}\"]{rubbish(after)}").get(412) == letters
+  text = "{rubbish(before)}[412,\"{letters}\"]{rubbish(after)}"
+  expect Bests.read(text).routes.get(412) == letters
+}
+
+test "what was saved reads back whole, with no damage" (runs: List<(Number, List<Keys>)>) {
+  saved = Bests { routes: Map.of(runs, ((number, keys)) => (Int(number), route.spell(keys))) }
+  expect Bests.read(json.encode(saved)) == saved
+  expect Bests.read(json.pretty(json.encode(saved))) == saved
+}
+
+test "anything that's left out is noticed" {
+  wreck = each("[3,7]", "null", "[3]", `[3,"r?"]`, `[0,"r"]`, `["3","r"]`, `[3,"r`, `[1,"l"]`)
+  found = Bests.read(`{"routes":[[1,"r"],` + wreck + "]}")
+  expect found.was_damaged and found.routes.keys() == [1]
 }

@@ -6,8 +6,12 @@ import ../ghosts/bests { Bests }
 import ../ghosts/lamplighter { find_way }
 import ../rules/route { Track }
 
-pub live saved = storage.slot("best-runs", Bests {}, from_text: Bests.read)
+pub live saved = storage.slot("best-runs", Bests {}, from_text: text => Bests.read(text))
 pub live best = @saved.value.track_on(address.number, address.street)
+
+// Only the open street's run is played through, since a year of them would take many seconds.
+pub live has_lost_runs =
+  @saved.value.was_damaged or (@saved.value.routes.has(address.number) and @best is none)
 
 // This is none for the moment that she takes to find her way.
 pub var lamplighter: Track? = none

@@ -19,6 +19,10 @@ h1 span { text-shadow: 0 0 0.5em currentColor; }
 .blue { color: #78a2ff; }
 .gold { color: #ffd98c; }
 header p { margin: 0.4em 0 0; font-size: clamp(0.85rem, 2.4vh, 1.25rem); text-wrap: balance; }
+.lost {
+  display: inline-block; padding: 0.2em 0.8em;
+  border: 1px solid var(--her); border-radius: 1rem; background: var(--glass);
+}
 
 footer {
   display: grid; gap: clamp(0.1rem, 1.4vh, 1rem); justify-items: center;

@@ -24,6 +24,10 @@ pub view Menu() {
       <p>
         "Paint is solid only under light that it can reflect. Anything black, you fall through."
       </p>
+      if rivals.has_lost_runs {
+        which = if rivals.saved.value.routes.size == 0 { "Your" } else { "Some" }
+        <p class="lost" role="alert">"{which} saved runs couldn't be read."</p>
+      }
     </header>
     <footer>
       <div class="choices">
