@@ -1,6 +1,7 @@
 // What the page makes of saved bests that are damaged.
+import json
 import test_tabs { BrowserTab, css, role, wait }
-import ./playing { open_game, play, way_through }
+import ./playing { open_game, play, slower_way, way_through }
 import ./rules/route
 import ./streets/plan { Number }
 
@@ -9,7 +10,13 @@ with test_tabs
 const some_lost = "Some saved runs couldn't be read."
 const all_lost = "Your saved runs couldn't be read."
 
-fn entry(number: Number) -> Text { "[{number},\"{route.spell(way_through(number).route)}\"]" }
+fn entry(number: Number) -> Text {
+  json.encode((number, route.spell(way_through(number).route)))
+}
+
+fn slower_entry(number: Number) -> Text {
+  json.encode((number, route.spell(slower_way(number).route)))
+}
 
 fn saved(entries: [Text]) -> Text { `{"routes":[` + entries.join(",") + "]}" }
 
@@ -69,4 +76,28 @@ test "a run that no longer gets home is reported on its own street" {
   expect tab.texts(role(:alert)) == [some_lost] and tab.is_visible("No best time yet")
   tab.click("Next street")
   expect tab.texts(role(:alert)) == [] and tab.is_visible("Your best: 43.60 s")
+}
+
+// The game used to leave this behind when it saved a run over bests that it couldn't read.
+test "bests that were set aside for a damaged entry come back, unless they've been beaten" {
+  set_time_limit(120s)
+  tab = open_game("/")
+  tab.store(:local, "best-runs.unread", saved([entry(1), "[3,7]", slower_entry(2), entry(4)]))
+  tab.store(:local, "best-runs", saved([slower_entry(1), entry(2)]))
+  reload(tab)
+  expect tab.texts(css(".best")) == ["Your best: 41.08 s"]
+  expect tab.texts(role(:alert)) == [some_lost]
+  expect tab.stored(:local, "best-runs") == saved([entry(1), entry(2), entry(4)])
+  reload(tab)
+  expect tab.texts(role(:alert)) == []
+}
+
+test "bests that were set aside wait for room, if the storage is full" {
+  tab = open_game("/")
+  tab.store(:local, "best-runs.unread", saved([entry(1), "[3,7]"]))
+  tab.set_storage_full(true)
+  reload(tab)
+  tab.set_storage_full(false)
+  reload(tab)
+  expect tab.stored(:local, "best-runs") == saved([entry(1)])
 }
