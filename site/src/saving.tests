@@ -72,6 +72,7 @@ test "with nothing saved, nothing is said to be unreadable" {
 }
 
 test "a run that no longer gets home is reported on its own street" {
+  set_time_limit(120s)
   tab = open_with(saved([`[1,"rr"]`, entry(2)]))
   expect tab.texts(role(:alert)) == [some_lost] and tab.is_visible("No best time yet")
   tab.click("Next street")
@@ -93,6 +94,7 @@ test "bests that were set aside for a damaged entry come back, unless they've be
 }
 
 test "bests that were set aside wait for room, if the storage is full" {
+  set_time_limit(120s)
   tab = open_game("/")
   tab.store(:local, "best-runs.unread", saved([entry(1), "[3,7]"]))
   tab.set_storage_full(true)

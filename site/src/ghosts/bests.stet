@@ -9,18 +9,23 @@ import ../streets/plan { Number }
 pub data Bests { routes: Map<Int, Text> = Map(), was_damaged: Bool = false }
 pub Bests is Json { skip was_damaged }
 
+pub fn Bests.read(text: Str) -> Bests {
+  var bests = Bests {}
+  bests.take_in(text)
+  bests
+}
+
 // An entry is saved as [412,"rrRR"]. Each is found by its own brackets and read by itself, since
 // damage to another may have left the whole no longer JSON.
-pub fn Bests.read(text: Str) -> Bests {
-  var bests = Bests {}, entries = 0
+pub fn Bests.take_in(edit self, text: Str) {
+  var entries = 0
   for piece in text.split('[') {
     (number, letters) = entry_at_start_of(piece) else continue
-    bests.restore(number, letters)
+    @restore(number, letters)
     entries += 1
   }
 
-  bests.was_damaged = json.try_decode<Bests>(text)?.routes.size != entries
-  bests
+  if json.try_decode<Bests>(text)?.routes.size != entries { @was_damaged = true }
 }
 
 fn entry_at_start_of(piece: Str) -> (Number, Text)? {

@@ -13,6 +13,15 @@ pub live best = @saved.value.track_on(address.number, address.street)
 pub live has_lost_runs =
   @saved.value.was_damaged or (@saved.value.routes.has(address.number) and @best is none)
 
+// Earlier versions left all the bests under this key, if they saved a run while one was damaged.
+const set_aside = "best-runs.unread"
+
+task recover_bests {
+  text = Storage.get(:local, set_aside) else return
+  @saved.change(bests => bests.take_in(text))
+  if not @saved.has_failed { _ = Storage.set(:local, set_aside, none) }
+}
+
 // This is none for the moment that she takes to find her way.
 pub var lamplighter: Track? = none
 
