@@ -88,6 +88,26 @@ test "a key or a thumb that's let go stops her, whatever happened while it was d
   }
 }
 
+test "a key or a thumb that stays down counts, whatever happened but leaving the window" {
+  set_time_limit(120s)
+  tab = open_phone(360, 700)
+  tab.tap("Run home")
+  for by in Interruption.all {
+    for is_thumb in [true, false] {
+      tab.resize(360, 700)
+      tab.tap("Start again")
+      if is_thumb { tab.finger_down(css(".steer"), 150.0, 70.0) } else { tab.key_down("right") }
+      interrupt(tab, by)
+      if tab.is_visible("Paused") { tab.press("p") }
+      tab.press("space")
+      wait(300ms)
+      bar = if by == :another_tab { "left: 0%;" } else { "left: 0.7%;" }
+      expect (by, is_thumb, tab.attribute(css("i.her"), "style")) == (by, is_thumb, bar)
+      if is_thumb { tab.finger_up() } else { tab.key_up("right") }
+    }
+  }
+}
+
 test "every control of the menu is on a small screen, whichever way up it is" {
   (width, height) = each((320, 568), (667, 340))
   tab = open_phone(width, height)
