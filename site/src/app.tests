@@ -92,7 +92,7 @@ test "a saved run that doesn't get home is no best time" {
   expect tab.is_visible("No best time yet")
 }
 
-test "a pause stops the clock, and lets go of the keys" {
+test "a pause stops the clock, and a key that's let go during it doesn't count" {
   tab = open_game("/")
   tab.click("Run home")
   tab.key_down("right")

@@ -80,3 +80,19 @@ test "she keeps rising while Space is held, though another jump key goes down" {
   viewer.follow(leap, 12)
   expect_her_in_her_body(viewer)
 }
+
+test "a leap goes on after a pause if Space is still down, and is cut short if it was let go" {
+  set_time_limit(120s)
+  is_held = each(true, false)
+  leap = Keys { steer: :left, is_jumping: true }
+  route = List.filled(6, leap) + List.filled(6, Keys { ..leap, is_jumping: is_held })
+  var viewer = Viewer(1, :close)
+  viewer.follow(route, 6)
+  viewer.tab.press("p")
+  viewer.tab.key_repeat("space")
+  viewer.hold(route[6])
+  expect viewer.tab.is_visible("Paused")
+  viewer.tab.press("p")
+  viewer.follow(route, 12)
+  expect_her_in_her_body(viewer)
+}

@@ -95,6 +95,18 @@ test "a key's repeat shows that it's still down after leaving the window, but is
   expect clock_and_bar(tab) == ("0.30", "0.8%")
 }
 
+test "a key that's let go in one of the menu's dialogs doesn't count" {
+  tab = open_game("/")
+  tab.key_down("right")
+  tab.click(each("How to play", "Best times"))
+  tab.key_up("right")
+  tab.press("escape")
+  tab.click("Run home")
+  tab.press("space")
+  wait(300ms)
+  expect clock_and_bar(tab) == ("0.30", "0%")
+}
+
 // A player who does each thing in any of the ways that the page allows.
 type Player { tab: BrowserTab, rng: random.Rng, down: List<Text> = [] }
 

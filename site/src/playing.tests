@@ -42,7 +42,7 @@ pub fn play_from(tab: BrowserTab, already_held: Keys, route: [Keys]) -> Keys {
   held
 }
 
-fn change_keys(tab: BrowserTab, from: Keys, to: Keys) {
+pub fn change_keys(tab: BrowserTab, from: Keys, to: Keys) {
   (held, wanted) = (key_names(from), key_names(to))
   for key in held.filter(it => not wanted.has(it)) { tab.key_up(key) }
   for key in wanted.filter(it => not held.has(it)) { tab.key_down(key) }

@@ -3,7 +3,7 @@
 import test_tabs { BrowserTab, TestColor, css, open_blank_tab, wait }
 import ./ghosts/search
 import ./picture/camera { Camera, Focus }
-import ./playing { play_from }
+import ./playing { change_keys, play_from }
 import ./rules/rect { Rect }
 import ./rules/run { Run }
 import ./rules/runner { Keys }
@@ -39,6 +39,12 @@ pub fn Viewer.new(number: Number, lens: Lens) -> Viewer {
   wait(100ms)
   tab.press("right")
   Viewer { tab, street: plan.street_for(number), lens }
+}
+
+// Changes the keys that are down, and lets no time pass.
+pub fn Viewer.hold(edit self, keys: Keys) {
+  change_keys(@tab, @held, keys)
+  @held = keys
 }
 
 // Plays whole frames of keys.

@@ -23,14 +23,41 @@ pub fn Controls.new() -> Controls { Controls {} }
 // A new jump begins by letting go, which would cut a leap short. So while she's leaping, another
 // key for jump only joins the one that's held.
 pub fn Controls.press(edit self, source: Str, button: Button, is_leaping: Bool = false) {
-  hold = Hold { source, button }
-  if @holds.has(hold) { return }
-  @release(source)
+  if @has(source, button) { return }
   if button == :jump and not (is_leaping and @is_held(:jump)) { @is_jump_owed = true }
-  @holds.push(hold)
+  @hold(source, button)
+}
+
+// Counts a key that's down without its being a press, so it can carry on a leap but not start one.
+pub fn Controls.hold(edit self, source: Str, button: Button) {
+  claim @has(source, button) and @is_jump_owed == old @is_jump_owed
+
+  if @has(source, button) { return }
+  @release(source)
+  @holds.push(Hold { source, button })
+}
+
+// Takes up from where these controls were left, with the keys that are down now.
+pub fn Controls.with_keys_of(self, now: Controls) -> Controls {
+  // With the same keys down, nothing has changed.
+  claim if every hold: Hold { @holds.has(hold) == now.holds.has(hold) } { result == self }
+
+  // Every key that's down counts, and no other.
+  claim every hold: Hold { result.holds.has(hold) == now.holds.has(hold) }
+
+  // Nothing that happened meanwhile starts a jump.
+  claim result.was_jumping == @was_jumping and (@is_jump_owed or not result.is_jump_owed)
+
+  if @holds.all(it => now.holds.has(it)) and now.holds.all(it => @holds.has(it)) { return self }
+  is_jump_let_go = @is_held(:jump) and not now.is_held(:jump)
+  Controls { ..self, holds: now.holds, is_jump_owed: @is_jump_owed and not is_jump_let_go }
 }
 
 pub fn Controls.release(edit self, source: Str) { @holds.retain(hold => hold.source != source) }
+
+pub fn Controls.has(self, source: Str, button: Button) -> Bool {
+  @holds.has(Hold { source, button })
+}
 
 pub fn Controls.is_down(self, source: Str) -> Bool { @holds.any(hold => hold.source == source) }
 
@@ -39,7 +66,14 @@ pub fn Controls.is_held(self, button: Button) -> Bool { @holds.any(hold => hold.
 // A press of jump always shows as a tick without it and then a tick with it, even if the key went
 // up or down again between two ticks.
 pub fn Controls.next_keys(edit self) -> Keys {
-  is_jumping = if @is_jump_owed { not @was_jumping } else { @is_held(:jump) }
+  // Only a press starts a jump, and it then lasts for as long as any key holds it.
+  claim if not old @is_jump_owed {
+    result.is_jumping == (old @was_jumping and @is_held(:jump)) and not @is_jump_owed
+  }
+
+  claim @was_jumping == result.is_jumping and @holds == old @holds
+
+  is_jumping = if @is_jump_owed { not @was_jumping } else { @was_jumping and @is_held(:jump) }
   if is_jumping { @is_jump_owed = false }
   @was_jumping = is_jumping
   Keys { steer: @steer(), is_jumping }

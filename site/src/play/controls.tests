@@ -76,3 +76,18 @@ fn height_of_jump(changes: [List<Finger>]) -> Int {
 test "a jump is a full one as long as some key holds it" (changes: List<List<Finger>>) {
   expect height_of_jump(changes) == 3685
 }
+
+test "a jump that a pause got in front of is made afterward, unless its key was let go meanwhile" {
+  var pressed = Controls()
+  pressed.press("Space", :jump)
+  var tapped = pressed
+  tapped.release("Space")
+  for (before, now, jumps) in [
+    (pressed, pressed, true),
+    (tapped, tapped, true),
+    (pressed, tapped, false),
+  ] {
+    var after = before.with_keys_of(now)
+    expect after.next_keys().is_jumping == jumps
+  }
+}

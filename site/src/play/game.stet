@@ -27,6 +27,7 @@ pub var outcome: Outcome? = none
 pub var hints = Hints()
 var route: List<Keys> = []
 var ticks_at_door = 0
+var before_pause = (Phase.ready, Controls())
 
 pub live is_playing = @phase is :ready | :running
 pub live is_showing_lamplighter = @phase is :menu | :watching
@@ -36,7 +37,7 @@ pub live has_settled = @phase == :home and @ticks_at_door >= dawn.second
 
 pub fn start(next: Phase) {
   rewind()
-  @controls = Controls()
+  @controls = Controls().with_keys_of(@controls)
   @hints = Hints()
   @outcome = none
   @phase = next
@@ -56,16 +57,17 @@ task leave_with_street {
   start(:menu)
 }
 
-// Every key is let go, since a release that comes in a dialog or another window is never heard.
 pub fn pause() {
   if not @is_playing { return }
-  @controls = Controls()
+  @before_pause = (@phase, @controls)
   @phase = :paused
 }
 
 pub fn resume() {
   if @phase != :paused { return }
-  @phase = if @run.tick == 0 { :ready } else { :running }
+  (phase_before, controls_before) = @before_pause
+  @phase = phase_before
+  @controls = controls_before.with_keys_of(@controls)
   Window.focus("stage")
 }
 
@@ -79,18 +81,25 @@ pub fn back_out() {
   }
 }
 
-pub fn press(source: Str, button: Button) {
-  if not @is_playing { return }
+// Keys are followed in every phase, but only a new press in play starts the clock or a jump.
+pub fn press(source: Str, button: Button, is_repeat: Bool = false) {
+  if not @is_playing or is_repeat or @controls.has(source, button) {
+    @controls.hold(source, button)
+    return
+  }
+
   @controls.press(source, button, is_leaping: @run.runner.is_leaping())
   @phase = :running
 }
 
 pub fn release(source: Str) { @controls.release(source) }
 
+// Every key is let go, since a release that comes in another window is never heard.
 task pause_when_away {
   loop {
     await Window.wait_for(["blur", "visibilitychange"])
     if @phase == :running { pause() }
+    @controls = Controls()
   }
 }
 

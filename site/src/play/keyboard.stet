@@ -17,9 +17,10 @@ var listener = shortcuts.Listener()
 
 pub fn key_down(event: KeyEvent) {
   if event.in_text_field or event.ctrl or event.meta or event.alt { return }
-  if game.is_playing and controls.button_for(event.code) is some(button) {
+  button = controls.button_for(event.code)
+  if button is some(it) { game.press(event.code, it, is_repeat: event.repeat) }
+  if game.is_playing and button is not none {
     event.prevent_default()
-    game.press(event.code, button)
   } else if event.repeat and event.key != "Tab" {
     // A key that's still down from the run mustn't press the button that has just appeared.
     event.prevent_default()
