@@ -27,9 +27,13 @@ pub fn key_down(event: KeyEvent) {
   } else if event.key == "Escape" {
     event.prevent_default()
     game.back_out()
-  } else if @listener.press(event, commands) is some(shortcut) {
+  } else if shortcut_for(edit @listener, event) is some(shortcut) {
     obey(shortcut)
   }
+}
+
+fn shortcut_for(edit ear: shortcuts.Listener, event: KeyEvent) -> Shortcut? {
+  ear.press(event, commands)
 }
 
 fn obey(shortcut: Shortcut) {
