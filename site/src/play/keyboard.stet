@@ -1,4 +1,5 @@
 // What each key does. A dialog keeps its keys to itself, so the pause and the result pass them on.
+import unicode
 import widgets/shortcuts { Command }
 import ./controls
 import ./game
@@ -27,13 +28,27 @@ pub fn key_down(event: KeyEvent) {
   } else if event.key == "Escape" {
     event.prevent_default()
     game.back_out()
-  } else if shortcut_for(edit @listener, event) is some(shortcut) {
+  } else if @listener.press(in_latin(event), commands) is some(shortcut) {
     obey(shortcut)
   }
 }
 
-fn shortcut_for(edit ear: shortcuts.Listener, event: KeyEvent) -> Shortcut? {
-  ear.press(event, commands)
+// A key that types another alphabet's letter stands for the one in its place on a US keyboard.
+fn in_latin(event: KeyEvent) -> KeyEvent {
+  for typed in event.key.chars {
+    if is_non_latin_letter(typed) and event.code.strip_prefix("Key") is some(letter) {
+      return KeyEvent { ..event, key: letter.lower_ascii() }
+    }
+  }
+
+  event
+}
+
+// Unicode files the vowels of Hindi and Thai as marks, though they have keys like any letter.
+fn is_non_latin_letter(typed: Char) -> Bool {
+  is_vowel_sign = unicode.category(typed) is :spacing_mark | :nonspacing_mark
+  (unicode.is_letter(typed) or is_vowel_sign)
+    and unicode.script(typed) is not :latin | :common | :inherited
 }
 
 fn obey(shortcut: Shortcut) {

@@ -14,7 +14,7 @@ table Layout | is_latin: Bool | typed: Str {
 
 fn pressed(code: Str, key: Str, shift: Bool = false) -> Shortcut? {
   var fresh = shortcuts.Listener()
-  shortcut_for(edit fresh, KeyEvent { code, key, shift })
+  fresh.press(in_latin(KeyEvent { code, key, shift }), commands)
 }
 
 table named_by(letter: Str) -> Shortcut? {
