@@ -7,7 +7,7 @@ import ./rules/dawn { second }
 import ./rules/rect { Rect }
 import ./rules/scene { Scene }
 import ./rules/street { Surface }
-import ./viewing { Viewer }
+import ./viewing { Viewer, brightness, hue }
 
 with test_tabs
 
@@ -19,11 +19,8 @@ const stretch = 600
 
 // What a person would call the pixel. Trim shades a color, but leaves the same channels strongest.
 fn reading(pixel: TestColor, blackest: Int = 0) -> Color? {
-  strongest = max(pixel.r, max(pixel.g, pixel.b))
-  if strongest <= blackest { return color.black }
-  if strongest < 110 { return none }
-  least = strongest * 5 / 6
-  Color { has_red: pixel.r > least, has_green: pixel.g > least, has_blue: pixel.b > least }
+  if brightness(pixel) <= blackest { return color.black }
+  if brightness(pixel) < 110 { none } else { hue(pixel) }
 }
 
 // The two ends of a span, and its middle.

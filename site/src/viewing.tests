@@ -4,6 +4,7 @@ import test_tabs { BrowserTab, TestColor, css, open_blank_tab, wait }
 import ./ghosts/search
 import ./picture/camera { Camera, Focus }
 import ./playing { change_keys, play_from }
+import ./rules/color { Color }
 import ./rules/rect { Rect }
 import ./rules/run { Run }
 import ./rules/runner { Keys }
@@ -88,4 +89,12 @@ pub fn Viewer.is_near_a_surface(self, x: Int, y: Int) -> Bool {
 
 pub fn around(x: Int, y: Int, reach: Int) -> Rect {
   Rect { left: x - reach, right: x + reach, bottom: y - reach, top: y + reach }
+}
+
+pub fn brightness(pixel: TestColor) -> Int { max(pixel.r, max(pixel.g, pixel.b)) }
+
+// The channels that are strongest, however dim the pixel is.
+pub fn hue(pixel: TestColor) -> Color {
+  least = brightness(pixel) * 5 / 6
+  Color { has_red: pixel.r > least, has_green: pixel.g > least, has_blue: pixel.b > least }
 }
