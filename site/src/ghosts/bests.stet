@@ -35,6 +35,22 @@ fn entry_at_start_of(piece: Str) -> (Number, Text)? {
 
 // An entry with a damaged number may name another's street, so two for one street are raced.
 fn Bests.restore(edit self, number: Number, letters: Str) {
+  spec street_named = plan.street_for(number)
+
+  // Whatever the entry holds, it costs no other: each street keeps its best, or gets a faster one.
+  claim every other: Int {
+    other == number or @routes.get(other) == (old @routes).get(other)
+  }
+
+  claim if (old self).track_on(number, street_named) is some(before) {
+    @track_on(number, street_named) is some(after) and after.ticks() <= before.ticks()
+  }
+
+  // Nor does another cost it, if it gets home.
+  claim if route.read_route(letters) is some(keys) and Track.of(street_named, keys) is not none {
+    @track_on(number, street_named) is some(after) and after.ticks() <= keys.size
+  }
+
   if not @routes.has(number) {
     @routes[number] = letters
     return
