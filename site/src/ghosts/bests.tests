@@ -105,7 +105,18 @@ test "an entry is read whatever is around it" (
 ) {
   letters = route.spell(keys)
   text = "{rubbish(before)}[412,\"{letters}\"]{rubbish(after)}"
-  expect Bests.read(text).routes.get(412) == letters
+
+  // These keys don't get home, so they can't take the place of an earlier entry for their street.
+  earlier = Bests.read(rubbish(before)).routes.get(412)
+  expect Bests.read(text).routes.get(412) == (earlier else letters)
+}
+
+test "a best is read though a scrap beside it names the same street" {
+  letters = route.spell(way_through(412).route)
+  (entry, scrap) = (json.encode((412, letters)), each(`412,""`, `[412,""`, `[412,"l"]`))
+  for text in ["{scrap}{entry}", "{entry}{scrap}"] {
+    expect Bests.read(text).routes.get(412) == letters
+  }
 }
 
 test "what was saved reads back whole, with no damage" (runs: List<(Number, List<Keys>)>) {
