@@ -4,6 +4,7 @@ import ./ghosts/search { stride }
 import ./playing { way_through }
 import ./rules/color { Color, black, blue, red }
 import ./rules/dawn { second }
+import ./rules/lamp
 import ./rules/rect { Rect }
 import ./rules/run { Run }
 import ./rules/runner { Keys }
@@ -151,18 +152,27 @@ fn stitches_due(street: Street, surface: Surface, tick: Int) -> Stitches {
   if is_solid { :plain } else { :thin(surface.paint) }
 }
 
-// Frames are taken in pairs, to see what crawls. A surface is watched from just before each change
-// to its stitches until a whole pair after it, and once in 20 seconds otherwise.
+fn stitches_around(street: Street, surface: Surface, tick: Int) -> (Stitches, Stitches) {
+  (earlier, later) = (max(tick - 2 * stride, 0), max(tick + 2 * stride, 0))
+  (stitches_due(street, surface, earlier), stitches_due(street, surface, later))
+}
+
+// Under a lamp with two colors, the very same changes come round again and again.
+fn has_new_change(street: Street, surface: Surface, tick: Int) -> Bool {
+  change = stitches_around(street, surface, tick)
+  change.0 != change.1 and change != stitches_around(street, surface, tick - 2 * lamp.turn)
+}
+
+// Frames are taken in pairs, to see what crawls. A surface is watched from just before each new
+// change to its stitches until a whole pair after it, and once in 20 seconds otherwise.
 test "every surface of a street has true stitches, from night until full day" {
   set_time_limit(1200s)
   var viewer = Viewer(1, :whole_street), warned = Set<(Kind, Color)>()
   street = copy viewer.street
   for tick in 0..75 * second by 2 * stride {
-    (earlier, next, later) = (max(tick - 2 * stride, 0), tick + stride, tick + 2 * stride)
-    watched = street.surfaces.filter(
-      it => tick % (20 * second) == 0
-        or stitches_due(street, it, earlier) != stitches_due(street, it, later)
-    )
+    next = tick + stride
+    watched =
+      street.surfaces.filter(it => tick % (20 * second) == 0 or has_new_change(street, it, tick))
     if watched.is_empty() { continue }
     viewer.idle_until(tick)
     looks = watched.map(it => look_at(viewer, it))
