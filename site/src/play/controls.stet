@@ -30,7 +30,8 @@ pub fn Controls.press(edit self, source: Str, button: Button, is_leaping: Bool =
 
 // Counts a key that's down without its being a press, so it can carry on a leap but not start one.
 pub fn Controls.hold(edit self, source: Str, button: Button) {
-  claim @has(source, button) and @is_jump_owed == old @is_jump_owed
+  claim @has(source, button)
+  claim @is_jump_owed == old @is_jump_owed and @was_jumping == old @was_jumping
 
   if @has(source, button) { return }
   @release(source)
