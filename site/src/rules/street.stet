@@ -1,6 +1,7 @@
 import ./color { Color, Primary }
 import ./dawn
 import ./lamp { Lamp }
+import ./loan { Loan, light_of }
 import ./rect { Rect }
 
 // The kind only changes how a surface is decorated. They all obey the same rule.
@@ -20,19 +21,24 @@ pub data Street {
   fronts: List<Rect> = [],
 }
 
-// Whether daylight or a lamp brings this primary to a place.
-pub spec fn Street.brings(self, primary: Primary, rect: Rect, tick: Int) -> Bool {
+// Whether daylight, a lamp or a thrown light brings this primary to a place.
+pub spec fn Street.brings(self, primary: Primary, rect: Rect, tick: Int, loans: [Loan]) -> Bool {
   rect.top > dawn.line(tick)
-    or (any lamp in @lamps { lamp.beam.touches(rect) and lamp.shines(tick).has(primary) })
+    or (any lamp in @lamps { lamp.beam.touches(rect) and light_of(lamp, tick, loans).has(primary) })
+    or (any loan in loans { loan.lights(rect, tick) and loan.color().has(primary) })
 }
 
-pub fn Street.light_on(self, rect: Rect, tick: Int) -> Color {
-  claim every primary: Primary { result.has(primary) == @brings(primary, rect, tick) }
+pub fn Street.light_on(self, rect: Rect, tick: Int, loans: [Loan]) -> Color {
+  claim every primary: Primary { result.has(primary) == @brings(primary, rect, tick, loans) }
 
   if rect.top > dawn.line(tick) { return color.white }
   var light = color.black
   for lamp in @lamps {
-    if lamp.beam.touches(rect) { light = light.plus(lamp.shines(tick)) }
+    if lamp.beam.touches(rect) { light = light.plus(light_of(lamp, tick, loans)) }
+  }
+
+  for loan in loans {
+    if loan.lights(rect, tick) { light = light.plus(loan.color()) }
   }
 
   light
@@ -42,7 +48,9 @@ pub fn Street.light_on(self, rect: Rect, tick: Int) -> Color {
 pub fn Street.lighting_of(self, rect: Rect) -> Street {
   claim every tick: Int {
     every primary: Primary {
-      result.brings(primary, rect, tick) == @brings(primary, rect, tick)
+      every loans: List<Loan> {
+        result.brings(primary, rect, tick, loans) == @brings(primary, rect, tick, loans)
+      }
     }
   }
 

@@ -34,7 +34,7 @@ test "every corner has room for her, and holds her up from night to day" (number
 
     // Only a lamp that goes out can take light away.
     for tick in street.lamps.map(lamp => lamp.out_at) + [0] {
-      expect floor.paint.under(street.light_on(floor.rect, tick)) != black
+      expect floor.paint.under(street.light_on(floor.rect, tick, [])) != black
     }
   }
 }
