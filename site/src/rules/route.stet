@@ -1,5 +1,6 @@
 // A route is the keys that were held in each tick of a run. Playing them again gives the same run,
 // so a ghost obeys the light just as the player did.
+import ./loan { Loan }
 import ./rect { meter }
 import ./run { Run }
 import ./runner { Keys, Runner }
@@ -12,6 +13,7 @@ pub type Track {
   pub readonly route: List<Keys>,
   pub readonly poses: List<Runner>,
   pub readonly strokes: List<Stroke>,
+  pub readonly loans: List<Loan>,
 }
   claim @poses.size == @route.size + 1
 
@@ -39,6 +41,9 @@ pub fn Track.of(street: Street, route: [Keys]) -> Track? {
 
   claim if result is not none { replayed(street, route).tick == route.size }
 
+  // It borrows and throws just as she did.
+  claim if result is some(track) { track.loans == replayed(street, route).jar.loans }
+
   var run = Run {}
   var poses: List<Runner> = [run.runner]
   for at, keys in route {
@@ -52,7 +57,7 @@ pub fn Track.of(street: Street, route: [Keys]) -> Track? {
 
   if not run.is_home { return none }
   strokes = strokes_of(poses)
-  Track { route, poses, strokes }
+  Track { route, poses, strokes, loans: run.jar.loans }
 }
 
 pub fn Track.ticks(self) -> Int { @route.size }
@@ -76,24 +81,31 @@ fn strokes_of(poses: [Runner]) -> List<Stroke> {
 }
 
 // A route is saved with a letter for each tick, which is a capital while jump is held.
-table letter_for(steer: runner.Steer, is_jumping: Bool) -> u8 {
-  :straight | false => 's'
-  :straight | true  => 'S'
-  :left     | false => 'l'
-  :left     | true  => 'L'
-  :right    | false => 'r'
-  :right    | true  => 'R'
+table letter_for(steer: runner.Steer, is_jumping: Bool, uses_jar: Bool) -> u8 {
+  :straight | false | false => 's'
+  :straight | true  | false => 'S'
+  :left     | false | false => 'l'
+  :left     | true  | false => 'L'
+  :right    | false | false => 'r'
+  :right    | true  | false => 'R'
+  :straight | false | true  => 'j'
+  :straight | true  | true  => 'J'
+  :left     | false | true  => 'a'
+  :left     | true  | true  => 'A'
+  :right    | false | true  => 'd'
+  :right    | true  | true  => 'D'
 }
 
 fn keys_for(letter: u8) -> Keys? {
   steer: runner.Steer = match letter {
-    's' | 'S' => :straight
-    'l' | 'L' => :left
-    'r' | 'R' => :right
+    's' | 'S' | 'j' | 'J' => :straight
+    'l' | 'L' | 'a' | 'A' => :left
+    'r' | 'R' | 'd' | 'D' => :right
     else => return none
   }
 
-  Keys { steer, is_jumping: letter is 'A'..='Z' }
+  uses_jar = letter is 'j' | 'J' | 'a' | 'A' | 'd' | 'D'
+  Keys { steer, is_jumping: letter is 'A'..='Z', uses_jar }
 }
 
 pub fn spell(route: [Keys]) -> Text {
@@ -101,7 +113,10 @@ pub fn spell(route: [Keys]) -> Text {
   claim every i in 0..route.size { keys_for(result[i]) == route[i] }
 
   var letters = ""
-  for keys in route { letters.push(letter_for(keys.steer, keys.is_jumping)) }
+  for keys in route {
+    letters.push(letter_for(keys.steer, keys.is_jumping, keys.uses_jar))
+  }
+
   letters
 }
 

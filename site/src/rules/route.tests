@@ -40,6 +40,7 @@ test "a route reads back as it was spelled" (route: List<Keys>) {
 }
 
 expect spell([run_right, Keys { steer: :left, is_jumping: true }, Keys {}]) == "rLs"
+expect read_route("jJaAdD") == read_route("sSlLrR")?.map(keys => Keys { ..keys, uses_jar: true })
 expect read_route("rr?") is none
 
 test "a track's line breaks where she was put back" {

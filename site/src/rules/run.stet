@@ -1,5 +1,7 @@
 // One attempt at a street, from its start to the door.
 import ./collision { is_clear }
+import ./jar { Jar }
+import ./lamp { Lamp }
 import ./rect { meter }
 import ./runner { Keys, Runner }
 import ./scene { Scene }
@@ -10,6 +12,7 @@ const depths = -6 * meter
 
 pub data Run {
   runner: Runner = Runner(0, 0),
+  jar: Jar = Jar(),
   tick: Int = 0,
   // The furthest corner that she has passed, which is where a fall puts her.
   corner: Int = 0,
@@ -20,8 +23,16 @@ pub data Run {
 // What the player sees now, and what the next step collides with.
 pub fn Run.scene(self, street: Street) -> Scene {
   claim result.street == street and result.tick == @tick and result.shadow == @runner.body
+  claim result.loans == @jar.loans
 
-  Scene { street, tick: @tick, shadow: @runner.body }
+  Scene { street, tick: @tick, shadow: @runner.body, loans: @jar.loans }
+}
+
+// The lamp that she would borrow from, if the next step used the jar.
+pub fn Run.marked_lamp(self, street: Street) -> Lamp? {
+  claim result == if @is_home { none } else { @jar.marked_lamp(street, @runner, @tick) }
+
+  if @is_home { none } else { @jar.marked_lamp(street, @runner, @tick) }
 }
 
 // The runner after a tick's move, before any fall is counted.
@@ -68,8 +79,17 @@ pub fn Run.step(edit self, street: Street, keys: Keys) {
     is_clear((old self).scene(street), @runner.body, @runner.body)
   }
 
+  // Only a press changes the jar, except that a fall empties it. A fall ends no loan.
+  spec pressed = (old @jar).after_press(street, old @runner, old @tick)
+  claim if not old @is_home {
+    used = if keys.uses_jar { pressed } else { old @jar }
+    @jar.loans == used.loans and @jar.is_full == (used.is_full and @falls == old @falls)
+  }
+
   if @is_home { return }
-  @runner = @moved_runner(street, keys)
+  next = @moved_runner(street, keys)
+  if keys.uses_jar { @jar.press(street, @runner, @tick) }
+  @runner = next
   @tick += 1
   for corner in street.corners {
     if @corner < corner <= @runner.x() { @corner = corner }
@@ -77,6 +97,7 @@ pub fn Run.step(edit self, street: Street, keys: Keys) {
 
   if @runner.body.top < depths {
     @runner = Runner(@corner, 0)
+    @jar.spill()
     @falls += 1
   }
 

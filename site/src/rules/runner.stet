@@ -32,8 +32,8 @@ pub table Steer | sign: Int {
   right         | 1
 }
 
-// What the player holds during one tick.
-pub data Keys { steer: Steer = :straight, is_jumping: Bool = false }
+// What the player holds during one tick. Each tick that uses the jar is a press of its own.
+pub data Keys { steer: Steer = :straight, is_jumping: Bool = false, uses_jar: Bool = false }
 
 pub type Footing = air | ground | wall_on_left | wall_on_right
 
