@@ -15,10 +15,13 @@ const cases = [
   ["KeyP", "з", "pause"],
   ["KeyG", "п", "ghosts"],
   ["KeyM", "ь", "sound"],
+  ["KeyS", "ы", "jar"],
   ["KeyH", "р", "nothing"],
   ["KeyR", "p", "pause"], // Dvorak
   ["KeyO", "r", "restart"],
   ["KeyP", "l", "nothing"],
+  ["Semicolon", "s", "nothing"],
+  ["KeyS", "r", "jar"], // Colemak
 ];
 
 const types = { ".html": "text/html", ".js": "text/javascript", ".svg": "image/svg+xml" };
@@ -67,10 +70,11 @@ async function press(code, key) {
   for (const type of ["keyDown", "keyUp"]) await send("Input.dispatchKeyEvent", { type, code, key });
 }
 
-// Each of these changes when the shortcut of that name is obeyed.
+// Each of these changes when the key of that name is obeyed.
 const signs = () => ({
   restart: document.querySelector("[role=timer]").textContent === "0.00",
   pause: document.querySelector("dialog") !== null,
+  jar: document.querySelector(".jar").textContent,
   ghosts: JSON.parse(localStorage.preferences ?? "{}").shows_ghosts ?? true,
   sound: JSON.parse(localStorage.preferences ?? "{}").plays_sound ?? true,
 });

@@ -117,3 +117,38 @@ test "every control of the menu is on a small screen, whichever way up it is" {
     expect title.y + title.height <= box.y and box.y + box.height <= F64(height)
   }
 }
+
+test "the jar's pad borrows while another thumb holds Right" {
+  tab = open_phone(390, 800)
+  tab.tap("Run home")
+  tab.finger_down(css(".steer"), 150.0, 70.0)
+  wait(100ms)
+  tab.finger_down(css(".jar-pad"), 50.0, 50.0, finger: 2)
+  wait(400ms)
+
+  // She runs 375 + 25 × 150 = 4125 mm in 30 ticks.
+  expect tab.texts(css(".jar")) == ["Jar: blue"] and tab.count(css(".held")) == 2
+  expect tab.attribute(css("i.her"), "style") == "left: 1.5%;"
+  tab.finger_up(finger: 2)
+  tab.finger_down(css(".jar-pad"), 50.0, 50.0, finger: 2)
+  wait(100ms)
+  expect tab.texts(css(".jar")) == ["Jar: empty"]
+}
+
+test "no pad covers another, or the advice, whichever way up the screen is" {
+  tab = open_phone(390, 800)
+  tab.tap("Run home")
+  for (width, height) in [(390, 800), (320, 568), (800, 390), (568, 280)] {
+    tab.resize(width, height)
+    pads = tab.bounding_boxes(css(".steer, .jump, .jar-pad"))
+    expect pads.size == 3
+    for i, pad in pads {
+      expect 0.0 <= pad.x and pad.x + pad.width <= F64(width)
+      expect 0.0 <= pad.y and pad.y + pad.height <= F64(height)
+      expect not pads[..i].any(other => other.overlaps(pad))
+    }
+
+    advice = tab.bounding_box(css(".advice p"))
+    expect not tab.bounding_boxes(css(".pads span")).any(it => it.overlaps(advice))
+  }
+}

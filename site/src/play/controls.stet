@@ -1,7 +1,7 @@
 // Turns presses and releases into the keys for each tick.
 import ../rules/runner { Keys, Steer }
 
-pub type Button = left | right | jump
+pub type Button = left | right | jump | jar
 
 // Keys go by where they are on the keyboard, so the letters work in any layout.
 pub fn button_for(code: Str) -> Button? {
@@ -9,6 +9,7 @@ pub fn button_for(code: Str) -> Button? {
     "ArrowLeft" | "KeyA" => :left
     "ArrowRight" | "KeyD" => :right
     "ArrowUp" | "KeyW" | "Space" => :jump
+    "ArrowDown" | "KeyS" => :jar
     else => none
   }
 }
@@ -16,14 +17,25 @@ pub fn button_for(code: Str) -> Button? {
 // The source names a key or a finger, since two of them may hold the same button.
 data Hold { source: Text, button: Button }
 
-pub type Controls { holds: List<Hold> = [], is_jump_owed: Bool = false, was_jumping: Bool = false }
+pub type Controls {
+  holds: List<Hold> = [],
+  is_jump_owed: Bool = false,
+  was_jumping: Bool = false,
+  // Presses of the jar that no tick has had yet. Two may come between one frame and the next.
+  jar_presses: Size = 0,
+}
 
 pub fn Controls.new() -> Controls { Controls {} }
 
 // A new jump begins by letting go, which would cut a leap short. So while she's leaping, another
 // key for jump only joins the one that's held.
 pub fn Controls.press(edit self, source: Str, button: Button, is_leaping: Bool = false) {
+  // A press of the jar counts once, however long it's held.
+  claim @jar_presses
+    == old @jar_presses + if button == :jar and not (old self).has(source, button) { 1 } else { 0 }
+
   if @has(source, button) { return }
+  if button == :jar { @jar_presses += 1 }
   if button == :jump and not (is_leaping and @is_held(:jump)) { @is_jump_owed = true }
   @hold(source, button)
 }
@@ -32,6 +44,7 @@ pub fn Controls.press(edit self, source: Str, button: Button, is_leaping: Bool =
 pub fn Controls.hold(edit self, source: Str, button: Button) {
   claim @has(source, button)
   claim @is_jump_owed == old @is_jump_owed and @was_jumping == old @was_jumping
+  claim @jar_presses == old @jar_presses
 
   if @has(source, button) { return }
   @release(source)
@@ -46,8 +59,9 @@ pub fn Controls.with_keys_of(self, now: Controls) -> Controls {
   // Every key that's down counts, and no other.
   claim every hold: Hold { result.holds.has(hold) == now.holds.has(hold) }
 
-  // Nothing that happened meanwhile starts a jump.
+  // Nothing that happened meanwhile starts a jump, or uses the jar.
   claim result.was_jumping == @was_jumping and (@is_jump_owed or not result.is_jump_owed)
+  claim result.jar_presses == @jar_presses
 
   if @holds.all(it => now.holds.has(it)) and now.holds.all(it => @holds.has(it)) { return self }
   is_jump_let_go = @is_held(:jump) and not now.is_held(:jump)
@@ -74,14 +88,19 @@ pub fn Controls.next_keys(edit self) -> Keys {
 
   claim @was_jumping == result.is_jumping and @holds == old @holds
 
+  // Each press of the jar gets one tick.
+  claim result.uses_jar == (old @jar_presses > 0) and @jar_presses == max(old @jar_presses - 1, 0)
+
   is_jumping = if @is_jump_owed { not @was_jumping } else { @was_jumping and @is_held(:jump) }
   if is_jumping { @is_jump_owed = false }
   @was_jumping = is_jumping
-  Keys { steer: @steer(), is_jumping }
+  uses_jar = @jar_presses > 0
+  if uses_jar { @jar_presses -= 1 }
+  Keys { steer: @steer(), is_jumping, uses_jar }
 }
 
 // If both ways are held, the later one wins.
 fn Controls.steer(self) -> Steer {
-  latest = @holds.last_where(hold => hold.button != :jump) else return :straight
+  latest = @holds.last_where(hold => hold.button is :left | :right) else return :straight
   if latest.button == :left { :left } else { :right }
 }

@@ -91,3 +91,22 @@ test "a jump that a pause got in front of is made afterward, unless its key was 
     expect after.next_keys().is_jumping == jumps
   }
 }
+
+fn jar_ticks(edit controls: Controls) -> List<Bool> {
+  List.filled_by(3, _ => controls.next_keys().uses_jar)
+}
+
+test "each press of the jar gets one tick, however long or short it is, and doesn't steer her" {
+  var controls = Controls()
+  controls.press("KeyA", :left)
+  controls.press("KeyS", :jar)
+  expect jar_ticks(edit controls) == [true, false, false] and controls.next_keys().steer == :left
+  controls.press("KeyS", :jar)
+  expect jar_ticks(edit controls) == [false, false, false]
+  for _ in 0..2 {
+    controls.press("ArrowDown", :jar)
+    controls.release("ArrowDown")
+  }
+
+  expect jar_ticks(edit controls) == [true, true, false]
+}

@@ -81,7 +81,8 @@ pub fn back_out() {
   }
 }
 
-// Keys are followed in every phase, but only a new press in play starts the clock or a jump.
+// Keys are followed in every phase, but only a new press in play starts the clock or a jump, or
+// uses the jar.
 pub fn press(source: Str, button: Button, is_repeat: Bool = false) {
   if not @is_playing or is_repeat or @controls.has(source, button) {
     @controls.hold(source, button)

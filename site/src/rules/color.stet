@@ -19,6 +19,19 @@ pub fn Color.has(self, primary: Primary) -> Bool {
   }
 }
 
+pub fn Color.name(self) -> Str { name_of(@has_red, @has_green, @has_blue) }
+
+table name_of(has_red: Bool, has_green: Bool, has_blue: Bool) -> Str {
+  false | false | false => "black"
+  true  | false | false => "red"
+  false | true  | false => "green"
+  false | false | true  => "blue"
+  true  | true  | false => "yellow"
+  true  | false | true  => "magenta"
+  false | true  | true  => "cyan"
+  true  | true  | true  => "white"
+}
+
 // Two lights that fall on the same place add up.
 pub fn Color.plus(self, other: Color) -> Color {
   claim every primary: Primary { result.has(primary) == (@has(primary) or other.has(primary)) }
@@ -47,3 +60,6 @@ expect red.under(green) == black
 expect yellow.under(red) == red
 expect white.under(red.plus(green)) == yellow
 expect blue.under(white) == blue
+
+expect [red, green, blue, yellow, red.plus(blue)].map(it => Text(it.name()))
+  == ["red", "green", "blue", "yellow", "magenta"]

@@ -1,6 +1,7 @@
 // What's shown over the street during a run.
 import icons { Icon }
 import widgets/dialog
+import ../picture/ink { Ink }
 import ../play/address
 import ../play/game
 import ../play/keyboard
@@ -20,6 +21,7 @@ pub view Hud() {
     </div>
     <div class="clock">
       <p role="timer">{timing.seconds(game.run.tick)}</p>
+      if game.phase != :watching { <Jar/> }
       <Progress/>
       <p class="dawn">{timing.until_daybreak(game.run.tick)}</p>
     </div>
@@ -38,6 +40,19 @@ pub view Hud() {
     </div>
   </header>
   <Advice/>
+}
+
+view Jar() {
+  <p class="jar">
+    if game.run.jar.light() is some(light) {
+      shown = Ink.of(light)
+      <i style.background-color="rgb({shown.red} {shown.green} {shown.blue})"></i>
+      "Jar: {light.name()}"
+    } else {
+      <i></i>
+      "Jar: empty"
+    }
+  </p>
 }
 
 view Advice() {

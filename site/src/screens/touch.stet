@@ -32,8 +32,13 @@ pub view Pads() {
       <span class.held={game.controls.is_held(:left)}><Icon name={icons.arrow_left}/></span>
       <span class.held={game.controls.is_held(:right)}><Icon name={icons.arrow_right}/></span>
     </div>
-    <div class="jump" on.pointerdown={game.press(finger(event), :jump)} on.pointermove={}>
-      <span class.held={game.controls.is_held(:jump)}><Icon name={icons.arrow_up}/></span>
+    <div class="right-thumb">
+      <div class="jar-pad" on.pointerdown={game.press(finger(event), :jar)} on.pointermove={}>
+        <span class.held={game.controls.is_held(:jar)}><Icon name={icons.milk}/></span>
+      </div>
+      <div class="jump" on.pointerdown={game.press(finger(event), :jump)} on.pointermove={}>
+        <span class.held={game.controls.is_held(:jump)}><Icon name={icons.arrow_up}/></span>
+      </div>
     </div>
   </div>
 }
