@@ -1,6 +1,9 @@
 // Using the jar on the page. The street is number 1, where she starts under the blue OPEN sign.
-import test_tabs { BrowserTab, css, role, wait }
+import test_tabs { BrowserTab, TestColor, css, role, wait }
 import ./playing { open_game }
+import ./rules/color { black, blue }
+import ./rules/runner { Keys }
+import ./viewing { Viewer, brightness, hue }
 
 with test_tabs
 
@@ -54,4 +57,63 @@ test "the lamplighter has no jar" {
   tab.press("down")
   wait(200ms)
   expect tab.texts(role(:timer)) == ["0.20"] and tab.count(css(".jar")) == 0
+}
+
+const chalk = TestColor { r: 255, g: 255, b: 255, a: 255 }
+const blue_light = TestColor { r: 72, g: 128, b: 255, a: 255 }
+
+// The x of each sign that has a mark at its top left corner.
+fn marked_signs(viewer: Viewer) -> List<Int> {
+  viewer.street.lamps
+    .map(it => it.beam)
+    .filter(it => it.x < 20_000 and viewer.color_at(it.x - 1650, it.top + 1250) == chalk)
+    .map(it => it.x)
+}
+
+test "the lamp that a press would take is marked, and its light shows on her and then in flight" {
+  set_time_limit(120s)
+  var viewer = Viewer(1, :close)
+  expect marked_signs(viewer) == [5500] and viewer.color_at(-260, 560) != blue_light
+  viewer.use_jar()
+  expect marked_signs(viewer) == [] and viewer.color_at(-260, 560) == blue_light
+  viewer.use_jar()
+  expect marked_signs(viewer) == [] and viewer.color_at(-260, 560) != blue_light
+
+  // After 24 of its 46 ticks it's a little over halfway, and then it hangs 9 m along and 4 m up.
+  viewer.idle_until(30)
+  expect viewer.color_at(4696 + 150, 3919) == blue_light
+  viewer.idle_until(60)
+  expect viewer.color_at(9150, 4000) == blue_light and viewer.color_at(4846, 3919) != blue_light
+
+  // OPEN is marked again once it's back, until she runs under JAZZ.
+  viewer.idle_until(228)
+  expect marked_signs(viewer) == [5500]
+  viewer.follow(List.filled(246, Keys { steer: :left }), 246)
+  expect marked_signs(viewer) == [-4500]
+}
+
+fn paving(viewer: Viewer) -> color.Color {
+  pixel = viewer.color_at(4500, -300)
+  if brightness(pixel) == 0 { black } else { hue(pixel) }
+}
+
+test "a pause changes nothing for the jar, and R empties it and brings the lamp back" {
+  set_time_limit(120s)
+  var viewer = Viewer(1, :close)
+  tab = viewer.tab
+  tab.key_down("s")
+  viewer.idle_until(30)
+  tab.press("p")
+  tab.key_up("s")
+  tab.press("down")
+  wait(10s)
+  tab.press("p")
+  for (tick, shown) in [(42, blue), (48, black), (120, black)] {
+    viewer.idle_until(tick)
+    expect paving(viewer) == shown and tab.is_visible("Jar: blue")
+  }
+
+  tab.press("r")
+  wait(100ms)
+  expect clock_and_jar(tab) == ("0.00", "Jar: empty") and paving(viewer) == blue
 }

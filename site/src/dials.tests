@@ -5,6 +5,7 @@ import ./ghosts/search
 import ./picture/ink { Ink }
 import ./rules/dawn { second }
 import ./rules/lamp { Lamp }
+import ./rules/runner { Keys }
 import ./viewing { Viewer }
 
 with test_tabs
@@ -54,6 +55,63 @@ test "the CAFE sign's dial appears with three seconds to go, and empties as the 
     if tenths is 19 | 50 | 51 { expect dial is none }
     if tenths == 35 { expect dial == Dial { lit: 15, bare: 15 } }
     expect (tenths, dial, is_true(dial, 300 - tenths * 6, blur: 2)) == (tenths, dial, true)
+  }
+}
+
+fn open_sign(viewer: Viewer) -> Lamp {
+  viewer.street.lamps.first_where(it => it.beam.x == 5500) else panic("there's a sign")
+}
+
+// The middle of a ring is bare, where a dial is lit.
+fn has_ring(viewer: Viewer, lamp: Lamp) -> Bool {
+  (x, y) = (lamp.beam.x, lamp.beam.top - 550)
+  [-70, 70].all(across => viewer.color_at(x + across, y + 50) == iron)
+}
+
+test "a borrowed lamp's dial runs out as it goes dark, and a ring then closes until it's back" {
+  set_time_limit(120s)
+  var viewer = Viewer(1, :close)
+  open = open_sign(viewer)
+  viewer.use_jar()
+  for tick in 6..=318 by 12 {
+    viewer.idle_until(tick)
+    dial = dial_of(viewer, open)
+    is_right = if 46 <= tick < 226 {
+      has_ring(viewer, open) and ((dial?.lit else 0) - (tick - 46) / 6).abs() <= 1
+    } else {
+      is_true(dial, (if tick < 46 { 46 } else { 320 }) - tick, blur: 2)
+    }
+
+    expect (tick, dial, is_right) == (tick, dial, true)
+  }
+}
+
+test "a dark lamp that isn't coming back shows nothing" {
+  set_time_limit(120s)
+  var viewer = Viewer(1, :close)
+  viewer.follow(List.filled(30, Keys { steer: :right }), 30)
+  viewer.idle_until(3 * second)
+  viewer.use_jar()
+  expect viewer.tab.is_visible("Jar: blue")
+  for tick in [240, 270, 330, 420] {
+    viewer.idle_until(tick)
+    expect dial_of(viewer, open_sign(viewer)) is none
+    expect viewer.tab.is_visible(if tick < 270 { "Jar: blue" } else { "Jar: empty" })
+  }
+}
+
+test "a thrown light has a true dial for as long as it shines" {
+  set_time_limit(120s)
+  var viewer = Viewer(1, :close)
+  viewer.use_jar()
+  viewer.idle_until(6 * second)
+  viewer.use_jar()
+  open = open_sign(viewer)
+  hanging = Lamp { ..open, beam: lamp.Beam { ..open.beam, x: 9000, top: 4000 }, out_at: 586 }
+  for tick in 366..=600 by 12 {
+    viewer.idle_until(tick)
+    dial = dial_of(viewer, hanging)
+    expect (tick, dial, is_true(dial, 586 - tick, blur: 2)) == (tick, dial, true)
   }
 }
 

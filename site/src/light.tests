@@ -76,6 +76,32 @@ test "every beam is drawn over just what it lights, in its own color, until its 
   expect inside > 400 and outside > 400
 }
 
+// Compares the last frame before a beam goes dark with the first one after.
+fn expect_beam_to_go(edit viewer: Viewer, beam: Beam, light: Color, dark_at: Int) {
+  viewer.idle_until(dark_at - search.stride)
+  places = places_round(beam, 2 * viewer.lens.grain)
+    .filter(((x, y)) => y < beam.top - 1800 and not is_busy(viewer, x, y))
+  lit = places.map(((x, y)) => viewer.color_at(x, y))
+  viewer.idle_until(dark_at)
+  expect places.size >= 10
+  for i, (x, y) in places {
+    due = if beam.touches(around(x, y, 1)) { light } else { color.black }
+    expect (x, y, is_lit_by(due, lit[i], viewer.color_at(x, y))) == (x, y, true)
+  }
+}
+
+test "a borrowed lamp's beam goes, and the thrown light's is drawn over just what it lights" {
+  set_time_limit(120s)
+  var viewer = Viewer(1, :close)
+  viewer.use_jar()
+  open = Beam { x: 5500, top: 5000, bottom: -300, mouth: 1300, spread: 6000 }
+  expect_beam_to_go(edit viewer, open, color.blue, 46)
+  viewer.idle_until(6 * second)
+  viewer.use_jar()
+  thrown = Beam { x: 9000, top: 4000, bottom: -4000, mouth: 200, spread: 5000 }
+  expect_beam_to_go(edit viewer, thrown, color.blue, 586)
+}
+
 // A beam takes each of its primaries at least a tenth of the way to full brightness, and
 // the others at most a fifth.
 fn is_lit_by(light: Color, lit: TestColor, unlit: TestColor) -> Bool {

@@ -1,8 +1,9 @@
 // Helpers that play the page with its keyboard.
 import test_tabs { BrowserTab, open_blank_tab, wait }
 import ./ghosts/lamplighter
-import ./ghosts/search
+import ./ghosts/search { Leg }
 import ./rules/route { Track }
+import ./rules/run { Run }
 import ./rules/runner { Keys }
 import ./streets/plan { Number }
 
@@ -21,20 +22,46 @@ pub fn way_through(number: Number) -> Track {
   lamplighter.find_way(plan.street_for(number), none) else panic("every street has a way")
 }
 
+// One frame that begins with a press of the jar.
+pub fn jar_frame(keys: Keys = Keys {}) -> List<Keys> {
+  [Keys { ..keys, uses_jar: true }] + List.filled(search.stride - 1, keys)
+}
+
+// Borrows blue at the start of street 1, and carries it until she's standing near x, or is home.
+pub fn way_with_blue(x: Int) -> List<Keys> {
+  street = plan.street_for(1)
+  var route = jar_frame(), from = 0
+  for to in street.corners.filter(it => 0 < it < x) + [x] {
+    route += search.cross(street, run_of(route), Leg { from, to }, 30_000)
+      else panic("there's a way")
+    from = to
+  }
+
+  route[..run_of(route).tick]
+}
+
+// The run that these keys give on street 1.
+pub fn run_of(route: [Keys]) -> Run {
+  street = plan.street_for(1)
+  var run = Run {}
+  for keys in route { run.step(street, keys) }
+  run
+}
+
 pub fn play(tab: BrowserTab, route: [Keys]) {
   change_keys(tab, play_from(tab, Keys {}, route), Keys {})
 }
 
 // Returns the keys that are left down. A wait costs the same however long it is, so there's only
-// one for each change of keys.
+// one for each change of keys. The jar can only be used in the first tick of a frame.
 pub fn play_from(tab: BrowserTab, already_held: Keys, route: [Keys]) -> Keys {
   var held = already_held, tick = 0
   while tick < route.size {
     change_keys(tab, held, route[tick])
-    held = route[tick]
-    frames = (route[tick..].find_where(keys => keys != held) else route.size - tick).ceil_div(
-      search.stride
-    )
+    if route[tick].uses_jar { tab.press("down") }
+    held = Keys { ..route[tick], uses_jar: false }
+    rest = route[tick + 1..]
+    frames = (1 + (rest.find_where(keys => keys != held) else rest.size)).ceil_div(search.stride)
     wait(100ms * frames)
     tick += frames * search.stride
   }

@@ -1,7 +1,7 @@
 // Checks that each surface's stitches tell its paint, and whether it's about to change.
 import test_tabs { TestColor }
 import ./ghosts/search { stride }
-import ./playing { way_through }
+import ./playing { jar_frame, run_of, way_through, way_with_blue }
 import ./rules/color { Color, black, blue, red }
 import ./rules/dawn { second }
 import ./rules/lamp
@@ -127,6 +127,51 @@ test "a shutter has thick stitches before it opens, and for as long as it waits 
   viewer.follow(route, 46 * second)
   expect watch(edit viewer, closing, 46 * second) == (:thin(blue), false)
   expect watch(edit viewer, closing, 49 * second) == (:thick(blue), true)
+  expect brightness(viewer.color_at(128_000, 2500)) == 0
+}
+
+test "paving has thick stitches before a borrowed lamp goes dark, and before a thrown one lands" {
+  set_time_limit(240s)
+  var viewer = Viewer(1, :close)
+  street = copy viewer.street
+  paving = find(street, :paving, 5500)
+  viewer.use_jar()
+  expect look_at(viewer, paving).stitches == :thick(black)
+  expect watch(edit viewer, paving, 30) == (:thick(black), true)
+  expect watch(edit viewer, paving, 60) == (:thin(blue), false)
+  expect watch(edit viewer, paving, 210) == (:thick(blue), true)
+  expect watch(edit viewer, paving, 240) == (:plain, false)
+  viewer.idle_until(360)
+  viewer.use_jar()
+  viewer.idle_until(390)
+  expect [3500, 5500, 7500, 9500, 11_500, 13_500].map(
+    left => look_at(viewer, find(street, :paving, left)).stitches
+  ) == [:thin(blue), :thick(blue), :thin(red), :thick(blue), :thick(blue), :thin(blue)]
+  expect watch(edit viewer, paving, 420) == (:plain, false)
+  expect watch(edit viewer, paving, 570) == (:thick(black), true)
+}
+
+test "a shutter that she's inside when her own light lands waits for her, with thick stitches" {
+  set_time_limit(480s)
+  right = Keys { steer: :right }
+  var route = way_with_blue(119_000)
+  while run_of(route).runner.x() < 121_000 { route += List.filled(stride, right) }
+  thrower = run_of(route)
+  expect thrower.runner.x() <= 122_000 and thrower.runner.speed_x == 150
+  expect thrower.tick < 40 * second and thrower.jar.light() == blue
+  route += jar_frame(keys: right)
+  while run_of(route).runner.x() < 127_000 { route += List.filled(stride, right) }
+  route += List.filled(second, Keys {})
+
+  var viewer = Viewer(1, :close)
+  shutter = copy find(viewer.street, :shutter, 127_500)
+  viewer.follow(route, route.size)
+  expect watch(edit viewer, shutter, route.size) == (:thick(blue), true)
+  expect brightness(viewer.color_at(128_000, 2500)) == 0
+  route += List.filled(stride, Keys {}) + List.filled(3 * stride, right)
+  viewer.follow(route, route.size)
+  expect hue(viewer.color_at(128_000, 2500)) == blue and look_at(viewer, shutter).stitches == :plain
+  viewer.idle_until(thrower.tick + 4 * second)
   expect brightness(viewer.color_at(128_000, 2500)) == 0
 }
 

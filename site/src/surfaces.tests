@@ -118,6 +118,19 @@ test "what's around her is drawn as it is, all the way home" {
   }
 }
 
+test "what's around her is drawn as it is, while lamps are dark and a thrown light shines" {
+  set_time_limit(240s)
+  var viewer = Viewer(1, :close)
+  for (press, looks) in [(0, [30, 60, 210, 240]), (360, [420, 570, 600])] {
+    viewer.idle_until(press)
+    viewer.use_jar()
+    for tick in looks {
+      viewer.idle_until(tick)
+      expect expect_surfaces_as_they_are(viewer) > 10
+    }
+  }
+}
+
 // Solid paving that's about to give way has black stitches, which nothing else on it comes near to.
 fn shows_a_warning(viewer: Viewer, paving: Rect) -> Bool {
   xs = stretches(paving.left, paving.right, viewer.lens.grain)[1]

@@ -3,7 +3,7 @@
 import test_tabs { BrowserTab, TestColor, css, open_blank_tab, wait }
 import ./ghosts/search
 import ./picture/camera { Camera, Focus }
-import ./playing { change_keys, play_from }
+import ./playing { change_keys, jar_frame, play_from }
 import ./rules/color { Color }
 import ./rules/rect { Rect }
 import ./rules/run { Run }
@@ -59,6 +59,9 @@ fn Viewer.play(edit self, route: [Keys]) {
 
 // Goes on along a route from the start of the street, as far as this tick.
 pub fn Viewer.follow(edit self, route: [Keys], tick: Int) { @play(route[@run.tick..tick]) }
+
+// Stands still for a frame, which begins with a press of the jar.
+pub fn Viewer.use_jar(edit self) { @play(jar_frame()) }
 
 // Stands still until the first frame that's at or after this tick.
 pub fn Viewer.idle_until(edit self, tick: Int) {

@@ -1,6 +1,7 @@
 // Draws a runner from her pose. She fills her body's rectangle, apart from her scarf.
 import browser
-import ./ink { Pen }
+import ./ink { Ink, Pen }
+import ../rules/color { Color }
 import ../rules/runner { Runner, top_speed }
 
 pub data Outfit { coat: Text, skin: Text, scarf: Text, outline: Text? = none }
@@ -28,6 +29,24 @@ pub fn draw(pen: Pen, runner: Runner, outfit: Outfit, tick: Int) {
   ink.stroke_through(pen, [(limbs.lean - 110.0, 1010.0), (limbs.lean + 110.0, 990.0)])
   if outfit.outline is some(dark) { draw_face(pen, limbs.lean, dark) }
   pen.restore()
+}
+
+// It hangs at her back, and has a light in it or none.
+pub fn draw_jar(pen: Pen, runner: Runner, light: Color?) {
+  x = runner.x() + if runner.faces_left { 260 } else { -260 }
+  y = runner.body.bottom + 380
+  pen.begin_path()
+  pen.round_rect(x - 160, y, 320, 400, 90)
+  pen.stroke_style = ink.night.css()
+  pen.line_width = 110
+  pen.stroke()
+  pen.fill_style = if light is some(it) { Ink.of(it).css() } else { "#4a4468" }
+  pen.fill()
+  pen.stroke_style = "#d9d4f2"
+  pen.line_width = 35
+  pen.stroke()
+  pen.fill_style = "#c98a4b"
+  pen.fill_rect(x - 120, y + 390, 240, 90)
 }
 
 fn limbs_of(runner: Runner) -> Limbs {

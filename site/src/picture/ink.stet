@@ -77,6 +77,20 @@ pub fn stroke_through(pen: Pen, points: [(F64, F64)]) {
   pen.stroke()
 }
 
+// A line with a dark edge, which shows against anything.
+pub fn outline(pen: Pen, points: [(F64, F64)], tint: Str, width: Int) {
+  pen.save()
+  pen.line_cap = :round
+  pen.line_join = :round
+  for (paint, swell) in [(night.css(), 80), (Text(tint), 0)] {
+    pen.stroke_style = paint
+    pen.line_width = width + swell
+    stroke_through(pen, points)
+  }
+
+  pen.restore()
+}
+
 // Writes a line that's centered on the point, and is no wider than `room`.
 pub fn write(pen: Pen, text: Str, x: Int, y: Int, size: Int, room: Int = 20_000) {
   pen.save()

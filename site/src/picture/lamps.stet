@@ -6,10 +6,12 @@ import ./sparks
 import ../rules/color
 import ../rules/dawn
 import ../rules/lamp { Beam, Lamp }
+import ../rules/loan { light_of, loan_of }
 import ../rules/scene { Scene }
 
 const iron = "#191533"
 const dead_glass = "#4a4468"
+const chalk = "#ffffff"
 
 // A lamp shows a countdown for this long before it goes out.
 const warning_ticks = 3 * dawn.second
@@ -18,17 +20,48 @@ pub fn draw(pen: Pen, camera: Camera, scene: Scene) {
   in_sight = scene.street.lamps.filter(lamp => is_in_sight(lamp.beam, camera))
   pen.global_composite_operation = :screen
   for lamp in in_sight {
-    light = lamp.shines(scene.tick)
+    light = light_of(lamp, scene.tick, scene.loans)
     if light != color.black { draw_beam(pen, lamp.beam, Ink.of(light)) }
+  }
+
+  for loan in scene.loans {
+    if loan.throw is some(throw) and throw.shines(scene.tick) {
+      draw_beam(pen, throw.beam(), Ink.of(loan.color()))
+    }
   }
 
   pen.global_composite_operation = :source_over
   for lamp in in_sight {
-    draw_fixture(pen, lamp, scene.tick)
-    draw_countdown(pen, lamp, scene.tick)
-    last_light = Ink.of(lamp.shines(lamp.out_at - 1))
-    sparks.draw(pen, lamp.beam.x, lamp.beam.top + 400, last_light, scene.tick - lamp.out_at)
+    draw_fixture(pen, lamp, light_of(lamp, scene.tick, scene.loans))
+    draw_dial(pen, lamp, scene)
+    last_light = light_of(lamp, lamp.out_at - 1, scene.loans)
+    if last_light == color.black { continue }
+    sparks.draw(pen, lamp.beam.x, lamp.beam.top + 400, Ink.of(last_light), scene.tick - lamp.out_at)
   }
+}
+
+// Four corners frame the lamp. If that's out of sight, an arrowhead at the edge points to it.
+pub fn draw_mark(pen: Pen, camera: Camera, lamp: Lamp) {
+  (x, y) = (F64(lamp.beam.x), F64(lamp.beam.top + 450))
+  reach = match lamp.fixture {
+    :sign(_) => 1650.0
+    :signal => 1100.0
+    :lantern | :street_lamp => 650.0
+  }
+
+  for side in [-1.0, 1.0] {
+    edge = x + side * reach
+    for end in [y - 750.0, y + 800.0] {
+      inward = if end < y { 400.0 } else { -400.0 }
+      ink.outline(pen, [(edge - side * 400.0, end), (edge, end), (edge, end + inward)], chalk, 90)
+    }
+  }
+
+  seen_x = x.clamp(F64(camera.view.left), F64(camera.view.right))
+  if seen_x == x { return }
+  back = if x < seen_x { 1.0 } else { -1.0 }
+  (tip, base) = (seen_x + back * 200.0, seen_x + back * 600.0)
+  ink.outline(pen, [(base, y + 400.0), (tip, y), (base, y - 400.0)], chalk, 90)
 }
 
 // These are drawn before the houses, which hide the ones that aren't needed.
@@ -69,9 +102,8 @@ fn draw_beam(pen: Pen, beam: Beam, light: Ink) {
   pen.fill()
 }
 
-fn draw_fixture(pen: Pen, lamp: Lamp, tick: Int) {
+fn draw_fixture(pen: Pen, lamp: Lamp, light: color.Color) {
   (x, y) = (lamp.beam.x, lamp.beam.top)
-  light = lamp.shines(tick)
   glass = if light == color.black { dead_glass } else { Ink.of(light).css() }
   if light != color.black {
     ink.glow(pen, F64(x), F64(y + 350), 2000.0, Ink.of(light), 0.5)
@@ -138,14 +170,46 @@ fn draw_signal(pen: Pen, x: Int, y: Int, light: color.Color) {
   }
 }
 
-// The beam holds steady to its last tick, since a flicker would have to be a flicker underfoot too.
-fn draw_countdown(pen: Pen, lamp: Lamp, tick: Int) {
-  ticks_left = lamp.out_at - tick
-  if not 0 < ticks_left <= warning_ticks { return }
-  (x, y) = (lamp.beam.x, lamp.beam.top - 550)
+fn draw_dial(pen: Pen, lamp: Lamp, scene: Scene) {
+  tick = scene.tick
+  match loan_of(lamp, tick, scene.loans) {
+    none => draw_countdown(pen, lamp.beam, lamp.shines(tick), lamp.out_at - tick)
+    some(it) if tick < it.dark_at() =>
+      draw_countdown(pen, lamp.beam, lamp.shines(tick), min(lamp.out_at, it.dark_at()) - tick)
+    some(it) => draw_return(pen, lamp.beam, lamp.shines(it.ends_at()), it.ends_at() - tick)
+  }
+}
+
+// A ring closes in the color that's coming back, so it isn't taken for a dial that empties.
+fn draw_return(pen: Pen, beam: Beam, light: color.Color, ticks_left: Int) {
+  if light == color.black { return }
+  (x, y) = draw_face(pen, beam)
+  pen.line_width = 140
+  pen.line_cap = :butt
+  for (thread, ticks) in [
+    (Text(dead_glass), loan.span),
+    (Ink.of(light).css(), loan.span - ticks_left),
+  ] {
+    pen.stroke_style = thread
+    pen.begin_path()
+    pen.arc(x, y, 230, tau / 4.0 - tau * F64(ticks) / F64(loan.span), tau / 4.0)
+    pen.stroke()
+  }
+}
+
+// Returns the middle of the dial.
+fn draw_face(pen: Pen, beam: Beam) -> (Int, Int) {
+  (x, y) = (beam.x, beam.top - 550)
   pen.fill_style = iron
   ink.disc(pen, F64(x), F64(y), 360.0)
-  pen.fill_style = Ink.of(lamp.shines(tick)).css()
+  (x, y)
+}
+
+// The beam holds steady to its last tick, since a flicker would have to be a flicker underfoot too.
+pub fn draw_countdown(pen: Pen, beam: Beam, light: color.Color, ticks_left: Int) {
+  if not 0 < ticks_left <= warning_ticks { return }
+  (x, y) = draw_face(pen, beam)
+  pen.fill_style = Ink.of(light).css()
   pen.begin_path()
   pen.move_to(x, y)
   pen.arc(x, y, 290, tau / 4.0, tau / 4.0 + tau * F64(ticks_left) / F64(warning_ticks))

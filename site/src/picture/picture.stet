@@ -7,6 +7,7 @@ import ./ink { Pen }
 import ./lamps
 import ./sky
 import ./surfaces
+import ./throws
 import ../rules/run { Run }
 import ../rules/street { Street }
 
@@ -24,12 +25,14 @@ pub const lamplighters_outfit = Outfit {
   outline: "#1b1436",
 }
 
-pub fn draw_street(pen: Pen, camera: Camera, street: Street, run: Run) {
+pub fn draw_street(pen: Pen, camera: Camera, street: Street, run: Run, has_jar: Bool) {
   scene = run.scene(street)
   camera.aim(pen)
   sky.draw(pen, camera, run.tick)
   lamps.draw_posts(pen, camera, street.lamps)
   houses.draw(pen, camera, street, run.tick)
   lamps.draw(pen, camera, scene)
+  if has_jar and run.marked_lamp(street) is some(lamp) { lamps.draw_mark(pen, camera, lamp) }
   surfaces.draw(pen, camera, scene)
+  throws.draw(pen, scene)
 }

@@ -36,8 +36,7 @@ pub fn Throw.beam(self) -> Beam {
 }
 
 // The throw is part of the loan, so no light is thrown twice, or without having been borrowed.
-pub data Loan { lamp: Lamp, taken_at: Int, throw: Throw? = none }
-  where lamp.fixture != :street_lamp
+pub data Loan { lamp: Lamp, taken_at: Int, throw: Throw? = none } where lamp.fixture != :street_lamp
 
 pub fn Loan.color(self) -> Color {
   claim result == @lamp.shines(@taken_at)
@@ -69,6 +68,11 @@ pub fn Loan.lights(self, rect: Rect, tick: Int) -> Bool {
 
   throw = @throw else return false
   throw.shines(tick) and throw.beam().touches(rect)
+}
+
+// The loan that this lamp is on, if it's borrowed.
+pub fn loan_of(lamp: Lamp, tick: Int, loans: [Loan]) -> read Loan? {
+  loans.last_where(loan => loan.holds(lamp, tick))
 }
 
 // What a lamp shows in a night with these loans.

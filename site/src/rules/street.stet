@@ -24,7 +24,9 @@ pub data Street {
 // Whether daylight, a lamp or a thrown light brings this primary to a place.
 pub spec fn Street.brings(self, primary: Primary, rect: Rect, tick: Int, loans: [Loan]) -> Bool {
   rect.top > dawn.line(tick)
-    or (any lamp in @lamps { lamp.beam.touches(rect) and light_of(lamp, tick, loans).has(primary) })
+    or (any lamp in @lamps {
+      lamp.beam.touches(rect) and light_of(lamp, tick, loans).has(primary)
+    })
     or (any loan in loans { loan.lights(rect, tick) and loan.color().has(primary) })
 }
 

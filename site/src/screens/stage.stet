@@ -38,7 +38,8 @@ fn paint(canvas: HTMLCanvasElement, pen: Pen) {
   }
 
   camera = Camera.on(game.focus, width, height)
-  picture.draw_street(pen, camera, address.street, game.run)
+  has_jar = not game.is_showing_lamplighter
+  picture.draw_street(pen, camera, address.street, game.run, has_jar)
   if rivals.lamplighter is some(track) { paint_ghost(pen, camera, :lamplighter, track) }
   if rivals.best is some(track) { paint_ghost(pen, camera, :best, track) }
   outfit = if game.is_showing_lamplighter {
@@ -48,6 +49,7 @@ fn paint(canvas: HTMLCanvasElement, pen: Pen) {
   }
 
   figure.draw(pen, game.run.runner, outfit, game.run.tick)
+  if has_jar { figure.draw_jar(pen, game.run.runner, game.run.jar.light()) }
 }
 
 fn paint_ghost(pen: Pen, camera: Camera, ghost: Ghost, track: Track) {
