@@ -35,8 +35,12 @@ test "a faster run is announced, saved key for key, and is there after a reload"
   tab.key_up("space")
   expect tab.is_visible("Home before dawn")
   expect tab.texts(css(".time")) == ["43.60 s"]
-  expect tab.texts(css(".verdicts li"))
-    == ["A new best, by 14.30 s", "5.20 s ahead of the lamplighter", "No falls"]
+  expect tab.texts(css(".verdicts li")) == [
+    "A new best, by 14.30 s",
+    "5.20 s ahead of the lamplighter",
+    "No falls",
+    "No lamps borrowed",
+  ]
   expect tab.attribute(css("path.her"), "d")?.starts_with("M0 700 25 700 75 700") == true
   expect tab.stored(:local, "best-runs") == saved_text(2, way.route)
 

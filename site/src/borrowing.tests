@@ -59,6 +59,24 @@ test "the lamplighter has no jar" {
   expect tab.texts(role(:timer)) == ["0.20"] and tab.count(css(".jar")) == 0
 }
 
+test "the help and the hints teach borrowing, and then throwing" {
+  tab = open_game("/")
+  tab.click("How to play")
+  expect tab.has_text(role(:dialog), "Use your jar with ↓ or S")
+  tab.click("Got it")
+  tab.click("Run home")
+  expect tab.has_text(role(:status), "↓ borrows the marked lamp's light, and throws it.")
+  tab.press("space")
+  wait(2s)
+  borrowing = "Your jar can borrow the marked lamp's light, which opens what it lit. Press ↓ or S."
+  expect tab.texts(role(:status)) == [borrowing]
+  tab.press("r")
+  tab.press("down")
+  wait(100ms)
+  throwing = "Throw the light ahead of you, to bridge a gap for three seconds. Press ↓ or S."
+  expect tab.texts(role(:status)) == [throwing]
+}
+
 const chalk = TestColor { r: 255, g: 255, b: 255, a: 255 }
 const blue_light = TestColor { r: 72, g: 128, b: 255, a: 255 }
 

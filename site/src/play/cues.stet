@@ -1,6 +1,7 @@
 // What happened in one tick, for the sounds and the hints to react to.
-import ../rules/color { Color }
+import ../rules/color { Color, black }
 import ../rules/dawn
+import ../rules/loan { light_of }
 import ../rules/rect { meter }
 import ../rules/run { Run }
 import ../rules/runner
@@ -12,6 +13,8 @@ pub type Cue =
   | landed
   | met_wall
   | fell
+  | borrowed(Color)
+  | threw
   | lamp_out(Color)
   | held_back
   | daybreak
@@ -22,12 +25,14 @@ const earshot = 20 * meter
 
 pub fn between(street: Street, before: Run, after: Run) -> List<Cue> {
   var found = List<Cue>()
-  if after.is_home { return [:got_home] }
-  if after.falls > before.falls { return [:fell] }
+  if use_of_jar(before, after) is some(it) { found.push(it) }
+  if after.is_home { return found + [Cue.got_home] }
+  if after.falls > before.falls { return found + [Cue.fell] }
   if movement(before, after) is some(it) { found.push(it) }
   for lamp in street.lamps {
     if lamp.out_at == after.tick and (lamp.beam.x - after.runner.x()).abs() < earshot {
-      found.push(:lamp_out(lamp.shines(before.tick)))
+      last_light = light_of(lamp, before.tick, before.jar.loans)
+      if last_light != black { found.push(:lamp_out(last_light)) }
     }
   }
 
@@ -35,6 +40,12 @@ pub fn between(street: Street, before: Run, after: Run) -> List<Cue> {
   if street.surfaces.any(surface => scene.is_waiting(surface)) { found.push(:held_back) }
   if after.tick == dawn.daybreak { found.push(:daybreak) }
   found
+}
+
+fn use_of_jar(before: Run, after: Run) -> Cue? {
+  latest = try after.jar.loans.last()
+  if latest.taken_at == before.tick { return :borrowed(latest.color()) }
+  if latest.throw?.at == before.tick { :threw } else { none }
 }
 
 fn movement(before: Run, after: Run) -> Cue? {

@@ -34,3 +34,23 @@ test "running into the first black paving is a fall" {
 test "a lit surface that she's inside is held back" {
   expect cues_of(Run { runner: Runner(-7000, 0) }, [(Keys {}, 1)]) == [:held_back]
 }
+
+const use_jar = Keys { uses_jar: true }
+
+test "borrowing and throwing are each heard once, and a press that finds nothing isn't" {
+  expect cues_of(Run {}, [(use_jar, 1), (Keys {}, 10), (use_jar, 5)])
+    == [:borrowed(color.blue), :threw]
+}
+
+test "a lamp that's dark when its time comes isn't heard to go out" {
+  expect cues_of(Run { tick: 180 }, [(use_jar, 1), (Keys {}, 300)])
+    == [:borrowed(color.blue), :lamp_out(color.blue)]
+}
+
+test "a light that's lost in a fall isn't heard as a throw, unless it's thrown in that tick" {
+  var run = Run {}
+  run.step(plan.street_for(1), use_jar)
+  run.runner = Runner(8500, -8000)
+  expect cues_of(run, [(Keys {}, 1)]) == [:fell]
+  expect cues_of(run, [(use_jar, 1)]) == [:threw, :fell]
+}

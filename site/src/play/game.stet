@@ -126,6 +126,7 @@ fn step() {
     if preferences.plays_sound { sound.play(cue) }
   }
 
+  @hints.notice_jar(@run, address.street)
   if @run.is_home { finish() }
 }
 

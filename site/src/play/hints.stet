@@ -1,6 +1,8 @@
 // One line of advice at a time, for someone who has yet to get home. Each is given once in a run.
 import ./cues { Cue }
 import ../rules/dawn
+import ../rules/run { Run }
+import ../rules/street { Street }
 
 pub table Hint | words: Str {
   falling      | "Black things can't hold you. A fall only costs time."
@@ -8,12 +10,17 @@ pub table Hint | words: Str {
   lamps        | "The lamps are going out. A crawling outline is about to change."
   waiting      | "Nothing turns solid until you're clear of it."
   daylight     | "In daylight everything is solid. If a shutter has closed, go over the top."
+  borrowing    | "Your jar can borrow the marked lamp's light, which opens what it lit."
+  throwing     | "Throw the light ahead of you, to bridge a gap for three seconds."
 }
 
 const shown_for = 5 * dawn.second
 
 // A hint gets this long to be read before another may replace it.
 const read_for = 3 * dawn.second
+
+// The line that's shown before the clock starts has only just told of the jar.
+const first_reminder = 2 * dawn.second
 
 pub type Hints { given: List<Hint> = [], given_at: Int = 0 }
 
@@ -26,9 +33,20 @@ pub fn Hints.notice(edit self, cue: Cue, tick: Int) {
     :lamp_out(_) => :lamps
     :held_back => :waiting
     :daybreak => :daylight
-    :jumped | :kicked_off | :landed | :got_home => return
+    :jumped | :kicked_off | :landed | :borrowed(_) | :threw | :got_home => return
   }
 
+  @give(hint, tick)
+}
+
+// These are tried in every tick that they apply to, so they wait for another hint to be read.
+pub fn Hints.notice_jar(edit self, run: Run, street: Street) {
+  is_unused = run.jar.loans.is_empty() and run.tick >= first_reminder
+  if is_unused and run.marked_lamp(street) is not none { @give(:borrowing, run.tick) }
+  if run.jar.is_full { @give(:throwing, run.tick) }
+}
+
+fn Hints.give(edit self, hint: Hint, tick: Int) {
   if @given.has(hint) or (@given.size > 0 and tick < @given_at + read_for) { return }
   @given.push(hint)
   @given_at = tick

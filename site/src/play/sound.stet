@@ -18,6 +18,9 @@ fn tones_for(cue: Cue) -> List<Tone> {
     :kicked_off => [Tone { from: 400.0, to: 740.0, seconds: 0.11, volume: 0.07 }]
     :landed => [Tone { from: 140.0, to: 70.0, seconds: 0.07, volume: 0.1 }]
     :fell => [Tone { from: 420.0, to: 70.0, seconds: 0.45, volume: 0.1 }]
+    :borrowed(light) =>
+      notes_of(light).map(note => Tone { from: note, to: 2.0 * note, seconds: 0.35, volume: 0.06 })
+    :threw => [Tone { from: 1300.0, to: 330.0, seconds: 0.25, volume: 0.07 }]
     :lamp_out(light) => chimes(notes_of(light), 0.0)
     :daybreak => chimes([261.6, 329.6, 392.0, 493.9], 0.22)
     :got_home => chimes([392.0, 523.3, 659.3, 784.0, 1046.5], 0.09)

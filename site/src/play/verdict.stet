@@ -17,6 +17,10 @@ pub fn against_lamplighter(ticks: Int, hers: Int) -> Text {
   "{gap(ticks, hers)} s {if ticks < hers { "ahead of" } else { "behind" }} the lamplighter"
 }
 
+pub fn borrowings(count: Int) -> Text {
+  if count == 0 { "No lamps borrowed" } else { "{count.with_noun("lamp", "lamps")} borrowed" }
+}
+
 // This is the difference between the two times as they're shown, so that a player's own sum agrees.
 fn gap(one: Int, other: Int) -> Text {
   timing.decimal((timing.hundredths(one) - timing.hundredths(other)).abs())
@@ -29,6 +33,12 @@ test against_best {
   2400, some(2490) => "A new best, by 1.50 s"
   2400, some(2400) => "Level with your best"
   2402, some(2401) => "0.02 s behind your best"
+}
+
+test borrowings {
+  0 => "No lamps borrowed"
+  1 => "1 lamp borrowed"
+  2 => "2 lamps borrowed"
 }
 
 test against_lamplighter {

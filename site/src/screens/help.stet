@@ -43,6 +43,15 @@ pub view Help(on.close) {
       <kbd>"W"</kbd>
       ", and hold it to go higher. Keep jumping at a wall to climb it."
     </p>
+    <p>
+      "Use your jar with "
+      <kbd>"↓"</kbd>
+      " or "
+      <kbd>"S"</kbd>
+      ", or its pad. Empty, it borrows the light of the marked lamp, which goes dark for three "
+      "seconds and may open a wall. Full, it throws that light ahead of you, to bridge a gap for "
+      "three seconds. A fall empties it."
+    </p>
     <shortcuts.Sheet commands={keyboard.commands}/>
     <button class="primary" on.click={on.close()}>"Got it"</button>
   </dialog.Dialog>

@@ -68,11 +68,20 @@ view Advice() {
           " to run, and "
           <kbd>"Space"</kbd>
           " to jump, off walls too. "
+          <kbd>"↓"</kbd>
+          " borrows the marked lamp's light, and throws it. "
+        } else {
+          "The jar borrows the marked light, and throws it. "
         }
         "The clock starts when you move."
       </p>
     } else if game.phase == :running and @is_new_here and @hint is some(hint) {
-      <p>{hint.words}</p>
+      <p>
+        {hint.words}
+        if hint is :borrowing | :throwing {
+          if touch.is_in_use { " Tap the jar's pad." } else { " Press ↓ or S." }
+        }
+      </p>
     }
   </div>
 }

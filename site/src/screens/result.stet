@@ -28,6 +28,7 @@ pub view Result(outcome: Outcome) {
       <li>
         if outcome.falls == 0 { "No falls" } else { {outcome.falls.with_noun("fall", "falls")} }
       </li>
+      <li>{verdict.borrowings(outcome.track.loans.size)}</li>
     </ul>
     <Ways outcome={outcome}/>
     <div class="buttons">
