@@ -1,6 +1,6 @@
 // Using the jar on the page. The street is number 1, where she starts under the blue OPEN sign.
 import test_tabs { BrowserTab, TestColor, css, role, wait }
-import ./playing { open_game }
+import ./playing { jar_frame, open_game, play, saved_text, way_on }
 import ./rules/color { black, blue }
 import ./rules/runner { Keys }
 import ./viewing { Viewer, brightness, hue }
@@ -134,4 +134,49 @@ test "a pause changes nothing for the jar, and R empties it and brings the lamp 
   tab.press("r")
   wait(100ms)
   expect clock_and_jar(tab) == ("0.00", "Jar: empty") and paving(viewer) == blue
+}
+
+const door = 272_500
+const ghost_blue = TestColor { r: 168, g: 230, b: 255, a: 255 }
+
+// A mark is a hollow diamond, so this looks at one of its sides and at its middle.
+fn has_ghost_mark(viewer: Viewer, x: Int, y: Int) -> Bool {
+  viewer.color_at(x + 110, y + 130) == ghost_blue and viewer.color_at(x, y) != ghost_blue
+}
+
+test "a run with the jar is saved key for key, and has the same time after a reload" {
+  set_time_limit(480s)
+  route = way_on(jar_frame(), door)
+  tab = start_run()
+  play(tab, route)
+  wait(1200ms)
+  time = tab.texts(css(".time"))[0]
+  expect tab.is_visible("1 lamp borrowed")
+  expect tab.stored(:local, "best-runs") == saved_text(1, route)
+  tab.reload()
+  expect tab.is_visible("Your best: {time}")
+}
+
+test "a ghost's borrowing and throwing are marked, and change nothing in her street" {
+  set_time_limit(240s)
+
+  // This best also throws at 0.10 s, from where it started.
+  best = way_on(jar_frame() + jar_frame(), door)
+  var viewer = Viewer(1, :close)
+  viewer.tab.store(:local, "best-runs", saved_text(1, best))
+  viewer.tab.press("g")
+  viewer.follow(List.filled(6, Keys { is_jumping: true }), 6)
+  viewer.idle_until(120)
+  expect has_ghost_mark(viewer, 6250, 4450) and has_ghost_mark(viewer, 9000, 4000)
+  expect paving(viewer) == blue and marked_signs(viewer) == [5500]
+  expect viewer.tab.is_visible("Jar: empty")
+
+  // Its light shows nowhere, as this place under the pavement would tell.
+  under = viewer.color_at(9000, -1500)
+  viewer.tab.press("g")
+  viewer.idle_until(126)
+  expect not has_ghost_mark(viewer, 6250, 4450) and viewer.color_at(9000, -1500) == under
+  viewer.tab.press("g")
+  viewer.idle_until(240)
+  expect not has_ghost_mark(viewer, 6250, 4450) and not has_ghost_mark(viewer, 9000, 4000)
 }

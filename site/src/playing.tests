@@ -27,10 +27,10 @@ pub fn jar_frame(keys: Keys = Keys {}) -> List<Keys> {
   [Keys { ..keys, uses_jar: true }] + List.filled(search.stride - 1, keys)
 }
 
-// Borrows blue at the start of street 1, and carries it until she's standing near x, or is home.
-pub fn way_with_blue(x: Int) -> List<Keys> {
+// Begins street 1 with these keys, and goes on until she's standing near x, or is home.
+pub fn way_on(start: [Keys], x: Int) -> List<Keys> {
   street = plan.street_for(1)
-  var route = jar_frame(), from = 0
+  var route = start.list(), from = 0
   for to in street.corners.filter(it => 0 < it < x) + [x] {
     route += search.cross(street, run_of(route), Leg { from, to }, 30_000)
       else panic("there's a way")

@@ -1,7 +1,7 @@
 // Checks that each surface's stitches tell its paint, and whether it's about to change.
 import test_tabs { TestColor }
 import ./ghosts/search { stride }
-import ./playing { jar_frame, run_of, way_through, way_with_blue }
+import ./playing { jar_frame, run_of, way_on, way_through }
 import ./rules/color { Color, black, blue, red }
 import ./rules/dawn { second }
 import ./rules/lamp
@@ -154,7 +154,7 @@ test "paving has thick stitches before a borrowed lamp goes dark, and before a t
 test "a shutter that she's inside when her own light lands waits for her, with thick stitches" {
   set_time_limit(480s)
   right = Keys { steer: :right }
-  var route = way_with_blue(119_000)
+  var route = way_on(jar_frame(), 119_000)
   while run_of(route).runner.x() < 121_000 { route += List.filled(stride, right) }
   thrower = run_of(route)
   expect thrower.runner.x() <= 122_000 and thrower.runner.speed_x == 150

@@ -2,6 +2,7 @@ import browser
 import ./camera { Camera }
 import ./figure { Outfit }
 import ./ink { Pen }
+import ./throws
 import ../rules/route { Track }
 
 pub table Ghost | label: Str    | tint: Literal {
@@ -28,6 +29,7 @@ pub fn draw_trail(pen: Pen, camera: Camera, ghost: Ghost, track: Track) {
 }
 
 pub fn draw(pen: Pen, ghost: Ghost, track: Track, tick: Int) {
+  draw_loans(pen, ghost, track, tick)
   pose = track.pose_at(tick)
   pen.global_alpha = 0.5
   figure.draw(pen, pose, Outfit { coat: ghost.tint, skin: ghost.tint, scarf: ghost.tint }, tick)
@@ -37,4 +39,21 @@ pub fn draw(pen: Pen, ghost: Ghost, track: Track, tick: Int) {
   // The labels are at two heights, since both ghosts start from the same spot.
   ink.write(pen, ghost.label, pose.x(), pose.body.top + 300 + 340 * Int(ghost), 290)
   pen.global_alpha = 1
+}
+
+// A ghost's night is its own, so the lamps that it borrows and the lights that it throws only get
+// marks. A lamp's is beside its dial.
+fn draw_loans(pen: Pen, ghost: Ghost, track: Track, tick: Int) {
+  for loan in track.loans {
+    beam = loan.lamp.beam
+    if loan.holds(loan.lamp, tick) { draw_mark(pen, ghost, F64(beam.x + 750), F64(beam.top - 550)) }
+    throw = loan.throw else continue
+    if throws.place_of(throw, tick) is some((x, y)) { draw_mark(pen, ghost, x, y) }
+  }
+}
+
+// It's hollow and has corners, so that nobody takes it for a light.
+fn draw_mark(pen: Pen, ghost: Ghost, x: F64, y: F64) {
+  top = (x, y + 260.0)
+  ink.outline(pen, [top, (x + 220.0, y), (x, y - 260.0), (x - 220.0, y), top], ghost.tint, 60)
 }
