@@ -1,4 +1,7 @@
 import test_tabs { BrowserTab, css, open_blank_tab, role, wait }
+import ./rules/color
+import ./rules/runner { Keys }
+import ./viewing { Viewer, brightness, hue }
 
 with test_tabs
 
@@ -151,4 +154,15 @@ test "no pad covers another, or the advice, whichever way up the screen is" {
     advice = tab.bounding_box(css(".advice p"))
     expect not tab.bounding_boxes(css(".pads span")).any(it => it.overlaps(advice))
   }
+}
+
+// The second red awning, which is black, ends at 18.5 m. The green one after it starts there.
+test "at top speed on an upright phone, the street is in view to 12 m ahead of her" {
+  var viewer = Viewer(1, :phone)
+  viewer.follow(List.filled(48, Keys { steer: :right }), 48)
+  expect viewer.run.runner.x() == 6825 and viewer.sees(19_200, 0)
+  awning = viewer.street.surfaces.first_where(it => it.rect.left == 18_500)
+    else panic("the market has five awnings")
+  expect brightness(viewer.color_at(18_250, awning.rect.top - 250)) == 0
+  expect hue(viewer.color_at(19_200, awning.rect.top - 250)) == color.green
 }

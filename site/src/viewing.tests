@@ -15,6 +15,7 @@ import ./streets/plan { Number }
 pub table Lens | width: Int | height: Int | grain: Int {
   close        | 2200       | 950         | 20
   whole_street | 7600       | 304         | 63
+  phone        | 390        | 800         | 52
 }
 
 pub type Viewer {

@@ -1,11 +1,15 @@
 import browser
 import ./ink { Pen }
 import ../rules/rect { Rect }
+import ../rules/runner { top_speed }
 
 // These heights are in sight unless she climbs out of them, and at least this much of the length.
 const lowest = -4600.0
 const highest = 14_400.0
-const least_width = 17_000.0
+const least_width = 20_000.0
+
+// The focus trails her by about a meter at top speed, so this leaves over 12 m in front of her.
+const least_ahead = 13_500
 
 // `scale` is in pixels to a millimeter.
 pub data Camera { view: Rect, scale: F64 }
@@ -30,7 +34,7 @@ pub fn Camera.on(focus: Focus, width: Int, height: Int) -> Camera {
 
   // On a tall screen, most of the spare room goes below the street, where the thumbs are.
   bottom = focus.lift + whole(lowest - (F64(down) - (highest - lowest)) * 0.6)
-  left = focus.x - across * 3 / 8
+  left = focus.x - min(across * 3 / 8, across - least_ahead)
   Camera { view: Rect { left, right: left + across, bottom, top: bottom + down }, scale }
 }
 
@@ -47,8 +51,18 @@ pub fn Camera.sees(self, left: Int, right: Int) -> Bool {
 expect Camera.on(Focus {}, 1600, 950).view
   == Rect { left: -12_000, right: 20_000, bottom: -4600, top: 14_400 }
 
-expect Camera.on(Focus {}, 340, 780).view
-  == Rect { left: -6375, right: 10_625, bottom: -16_600, top: 22_400 }
+expect Camera.on(Focus {}, 340, 680).view
+  == Rect { left: -6500, right: 13_500, bottom: -17_200, top: 22_800 }
+
+test "on any screen, she sees 12 m ahead as she runs right at top speed" (width: u8, height: u8) {
+  var body = Rect { left: -300, right: 300, bottom: 0, top: 1400 }, focus = Focus {}
+  for _ in 0..120 {
+    body = body.moved(:right, top_speed)
+    focus.follow(body)
+    view = Camera.on(focus, 240 + 10 * Int(width), 240 + 10 * Int(height)).view
+    expect view.right >= body.right + 12_000 and view.left <= body.left - 6000
+  }
+}
 
 test "the camera rises to keep her in sight above the tallest wall" {
   body = Rect { left: 9000, right: 9600, bottom: 15_000, top: 16_400 }

@@ -46,7 +46,10 @@ pub fn draw(pen: Pen, ghost: Ghost, track: Track, tick: Int) {
 fn draw_loans(pen: Pen, ghost: Ghost, track: Track, tick: Int) {
   for loan in track.loans {
     beam = loan.lamp.beam
-    if loan.holds(loan.lamp, tick) { draw_mark(pen, ghost, F64(beam.x + 750), F64(beam.top - 550)) }
+    if loan.holds(loan.lamp, tick) {
+      draw_mark(pen, ghost, F64(beam.x + 750), F64(beam.top - 550))
+    }
+
     throw = loan.throw else continue
     if throws.place_of(throw, tick) is some((x, y)) { draw_mark(pen, ghost, x, y) }
   }
