@@ -1,10 +1,10 @@
 // Checks that she and the door are drawn where the collisions have them.
 import test_tabs { TestColor }
 import ./ghosts/search
-import ./playing { way_through }
+import ./playing { saved_text, way_through }
 import ./rules/rect { Rect }
 import ./rules/runner { Footing, Keys, Runner }
-import ./viewing { Viewer, around }
+import ./viewing { Viewer, around, brightness }
 
 with test_tabs
 
@@ -95,4 +95,30 @@ test "a leap goes on after a pause if Space is still down, and is cut short if i
   viewer.tab.press("p")
   viewer.follow(route, 12)
   expect_her_in_her_body(viewer)
+}
+
+// Along its middle, a label has only its bright letters and its dark plate between them.
+fn expect_label_to_stand_out(viewer: Viewer, x: Int, y: Int) {
+  levels = List.filled_by(60, i => brightness(viewer.color_at(x - 600 + 20 * i, y)))
+  expect levels.count(it => it > 220) >= 10 and levels.count(it => it < 90) >= 10
+  for across in -600..=600 by 100 { expect brightness(viewer.color_at(x + across, y + 200)) < 90 }
+}
+
+test "a ghost's label stands out against an awning, and against the door" {
+  set_time_limit(480s)
+  way = way_through(1)
+  var viewer = Viewer(1, :close)
+  viewer.tab.store(:local, "best-runs", saved_text(1, way.route))
+  viewer.tab.press("g")
+  viewer.follow(way.route, 30)
+  expect_label_to_stand_out(viewer, way.poses[30].x(), 1750)
+
+  // She stops a few steps short, and her best's ghost goes on to the door.
+  viewer.tab.resize(340, 600)
+  viewer.follow(way.route, (way.ticks() / search.stride - 8) * search.stride)
+  viewer.idle_until(way.ticks())
+  viewer.tab.resize(viewer.lens.width, viewer.lens.height)
+  viewer.idle_until(viewer.run.tick + 1)
+  home = way.pose_at(way.ticks())
+  expect_label_to_stand_out(viewer, home.x(), home.body.top + 350)
 }

@@ -33,12 +33,21 @@ pub fn draw(pen: Pen, ghost: Ghost, track: Track, tick: Int) {
   pose = track.pose_at(tick)
   pen.global_alpha = 0.5
   figure.draw(pen, pose, Outfit { coat: ghost.tint, skin: ghost.tint, scarf: ghost.tint }, tick)
-  pen.global_alpha = 0.9
-  pen.fill_style = ghost.tint
+  pen.global_alpha = 1
 
   // The labels are at two heights, since both ghosts start from the same spot.
-  ink.write(pen, ghost.label, pose.x(), pose.body.top + 300 + 340 * Int(ghost), 290)
-  pen.global_alpha = 1
+  draw_label(pen, ghost, pose.x(), pose.body.top + 350 + 480 * Int(ghost))
+}
+
+// Its plate is dark enough to read it on against anything, but isn't the black of an open surface.
+fn draw_label(pen: Pen, ghost: Ghost, x: Int, y: Int) {
+  room = 190 * ghost.label.size
+  pen.fill_style = "#241c4d"
+  pen.begin_path()
+  pen.round_rect(x - room / 2 - 160, y - 230, room + 320, 460, 230)
+  pen.fill()
+  pen.fill_style = ghost.tint
+  ink.write(pen, ghost.label, x, y, 340, room: room)
 }
 
 // A ghost's night is its own, so the lamps that it borrows and the lights that it throws only get
