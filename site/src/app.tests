@@ -42,6 +42,13 @@ test "a faster run is announced, saved key for key, and is there after a reload"
     "No lamps borrowed",
   ]
   expect tab.attribute(css("path.her"), "d")?.starts_with("M0 700 25 700 75 700") == true
+
+  // Where the two ways meet, the lamplighter's is behind hers and wider than it and its edging.
+  expect [2, 1, 0].map(from_front => {
+    line = css("figure path:nth-last-of-type({from_front + 1})")
+    "{tab.attribute(line, "class") else ""} {tab.attribute(line, "stroke-width") else ""}"
+  }) == ["lamplighter 5", "edging 2.5", "her 1.5"]
+
   expect tab.stored(:local, "best-runs") == saved_text(2, way.route)
 
   tab.click("Next street")

@@ -61,8 +61,13 @@ view Ways(outcome: Outcome) {
             fill="rgb({paint.red} {paint.green} {paint.blue})"
           />
         }
-        if outcome.lamplighter is some(hers) { <path class="lamplighter" d={outline(hers)}/> }
-        <path class="her" d={outline(outcome.track)}/>
+
+        // The lines get thinner toward the front, so the lamplighter's shows on both sides of hers.
+        if outcome.lamplighter is some(hers) {
+          <path class="lamplighter" stroke-width="5" d={outline(hers)}/>
+        }
+        <path class="edging" stroke-width="2.5" d={outline(outcome.track)}/>
+        <path class="her" stroke-width="1.5" d={outline(outcome.track)}/>
       </g>
     </svg>
     <figcaption>
