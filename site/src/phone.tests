@@ -156,6 +156,23 @@ test "no pad covers another, or the advice, whichever way up the screen is" {
   }
 }
 
+test "the jar's longest name fits beside the clock" {
+  tab = open_phone(390, 800)
+  tab.tap("Run home")
+  tab.key_down("left")
+  wait(400ms)
+  tab.key_up("left")
+  tab.press("down")
+  wait(100ms)
+  expect tab.texts(css(".jar")) == ["Jar: magenta"]
+  for (width, height) in [(390, 800), (320, 568), (610, 340)] {
+    tab.resize(width, height)
+    name = tab.bounding_box(css(".jar span"))
+    expect name.x + name.width <= F64(width) - 16.0
+    expect not tab.bounding_boxes(css("[role=timer], .tools button")).any(it => it.overlaps(name))
+  }
+}
+
 // The second red awning, which is black, ends at 18.5 m. The green one after it starts there.
 test "at top speed on an upright phone, the street is in view to 12 m ahead of her" {
   var viewer = Viewer(1, :phone)

@@ -19,7 +19,7 @@ p.best { color: var(--best); font-size: 0.9rem; }
 [role=timer] { grid-column: 2; font-size: clamp(1.2rem, 4.5vh, 2.4rem); font-weight: 800; line-height: 1.1; }
 .dawn { color: var(--lamplighter); font-size: 0.85rem; }
 
-/* It has no width of its own, so that a longer name doesn't move the clock. */
+/* It spills out to the right, so that a longer name doesn't move the clock. */
 .jar { display: flex; align-items: center; gap: 0.4rem; width: 0; padding-left: 0.9rem; font-size: 0.9rem; white-space: nowrap; }
 .jar i { flex: none; width: 0.8rem; height: 1rem; border: 1.5px solid; border-top-width: 3.5px; border-radius: 0.1rem 0.1rem 0.3rem 0.3rem; }
 
@@ -41,4 +41,5 @@ kbd { color: inherit; }
 @media (max-width: 600px) {
   .hud { grid-template-columns: 1fr auto; }
   .clock { grid-area: 2 / 1 / auto / -1; width: 100%; }
+  .jar { padding-left: 0.5rem; font-size: 0.75rem; }
 }

@@ -47,10 +47,10 @@ view Jar() {
     if game.run.jar.light() is some(light) {
       shown = Ink.of(light)
       <i style.background-color="rgb({shown.red} {shown.green} {shown.blue})"></i>
-      "Jar: {light.name()}"
+      <span>"Jar: {light.name()}"</span>
     } else {
       <i></i>
-      "Jar: empty"
+      <span>"Jar: empty"</span>
     }
   </p>
 }
@@ -71,7 +71,7 @@ view Advice() {
           <kbd>"↓"</kbd>
           " borrows the marked lamp's light, and throws it. "
         } else {
-          "The jar borrows the marked light, and throws it. "
+          "The jar borrows and throws light. "
         }
         "The clock starts when you move."
       </p>
