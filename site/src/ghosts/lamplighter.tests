@@ -78,8 +78,29 @@ test "dawn never shuts her in" (number: Number, block: u8, blunders: List<(Steer
   }
 
   while run.tick < full_day and not run.is_home { run.step(street, Keys {}) }
-  if run.is_home { return }
+  expect can_go_on(street, run)
+}
+
+fn can_go_on(street: Street, run: Run) -> Bool {
   legs = legs_of(street)
   leg = legs.last_where(it => it.from <= run.runner.x()) else legs[0]
-  expect search.cross(street, run, leg, tries_per_leg) is not none
+  run.is_home or search.cross(street, run, leg, tries_per_leg) is not none
+}
+
+// Wherever it has let her get to, everything then turns solid round her. The search won't take a
+// fall, so she is given time to land or be put back.
+test "the jar never shuts her in" (number: Number, block: u8, time: u8, blunders: List<Keys>) {
+  set_time_limit(120s)
+  street = street_for(number)
+  corner = street.corners[Int(block) % street.corners.size]
+  var run = Run { runner: Runner(corner, 0), tick: Int(time) * dawn.daybreak / 255, corner }
+  for keys in blunders {
+    for _ in 0..15 { run.step(street, Keys { steer: :right }) }
+    run.step(street, keys)
+    for _ in 0..20 { run.step(street, Keys { ..keys, uses_jar: false }) }
+  }
+
+  run.tick += full_day
+  for _ in 0..3 * second { run.step(street, Keys {}) }
+  expect can_go_on(street, run)
 }
