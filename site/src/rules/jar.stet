@@ -52,8 +52,29 @@ pub fn Jar.marked_lamp(self, street: Street, runner: Runner, tick: Int) -> Lamp?
     .min_by(lamp => ((lamp.beam.x - runner.x()).abs(), -lamp.beam.x))
 }
 
+// All that a press at this tick can do to the loans. Nothing is ever taken back, and a light that
+// has been thrown keeps that one throw.
+pub spec fn is_one_press(before: [Loan], after: [Loan], street: Street, tick: Int) -> Bool {
+  before.size <= after.size <= before.size + 1
+    and (every i, now in after {
+      if i < before.size {
+        was = before[i]
+        now.lamp == was.lamp
+          and now.taken_at == was.taken_at
+          and (now.throw == was.throw or (was.throw is none and now.throw?.at == tick))
+      } else {
+        street.lamps.has(now.lamp)
+          and now.lamp.shines(tick) != color.black
+          and now.taken_at == tick
+          and now.throw is none
+      }
+    })
+}
+
 // Borrows or throws, by how things stood in the tick that the player saw.
 pub fn Jar.press(edit self, street: Street, runner: Runner, tick: Int) {
+  claim is_one_press(old @loans, @loans, street, tick)
+
   // A full jar is emptied, and its own light is the one that's thrown.
   spec last = old @loans.size - 1
   claim if old @is_full {

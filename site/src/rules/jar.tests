@@ -170,5 +170,6 @@ test "a throw goes the way that she faces, and outlasts a fall" {
   expect beam?.x == 4475 - 9000 and beam?.top == 6000
   it.run.runner = Runner(8500, -8000)
   it.until(100)
-  expect it.run.falls == 1 and it.run.jar.loans[0].lights(Runner(-4500, 0).body, it.run.tick)
+  expect it.run.falls == 1
+    and it.run.jar.loans[0].light_on(Runner(-4500, 0).body, it.run.tick) == blue
 }

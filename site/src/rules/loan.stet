@@ -1,6 +1,6 @@
 // A loan is the light that she took from a lamp, and what became of it. A run's loans are all that
 // makes its night differ from the street's own.
-import ./color { Color }
+import ./color { Color, Primary }
 import ./dawn { second }
 import ./lamp { Beam, Lamp }
 import ./rect { Rect, meter }
@@ -12,6 +12,11 @@ const delay = 1 + warning_ticks
 // A lamp is dark for this long, and a thrown light shines for this long.
 pub const span = 3 * second
 
+// A press shows from the next tick. After 0.75 s it darkens a lamp, or lights a place, for 3 s.
+pub spec fn is_in_effect(pressed_at: Int, tick: Int) -> Bool {
+  3 * second / 4 <= tick - (pressed_at + 1) < 15 * second / 4
+}
+
 // The light left her at this tick, when the middle of her feet was at this point.
 pub data Throw { at: Int, x: Int, y: Int, goes_left: Bool }
 
@@ -20,8 +25,7 @@ pub fn Throw.lands_at(self) -> Int { @at + delay }
 pub fn Throw.out_at(self) -> Int { @lands_at() + span }
 
 pub fn Throw.shines(self, tick: Int) -> Bool {
-  // It flies for 0.75 s from the tick after the press, and then shines for 3 s.
-  claim result == (3 * second / 4 <= tick - (@at + 1) < 15 * second / 4)
+  claim result == is_in_effect(@at, tick)
 
   @lands_at() <= tick < @out_at()
 }
@@ -55,19 +59,24 @@ pub fn Loan.holds(self, lamp: Lamp, tick: Int) -> Bool {
   @taken_at < tick < @ends_at() and lamp == @lamp
 }
 
-pub fn Loan.darkens(self, lamp: Lamp, tick: Int) -> Bool {
-  // The lamp shines on for 0.75 s from the tick after the press, and is then dark for 3 s.
-  claim result == (lamp == @lamp and 3 * second / 4 <= tick - (@taken_at + 1) < 15 * second / 4)
-
+fn Loan.darkens(self, lamp: Lamp, tick: Int) -> Bool {
   @dark_at() <= tick < @ends_at() and lamp == @lamp
 }
 
-// Whether the light has been thrown, and is shining on this place.
-pub fn Loan.lights(self, rect: Rect, tick: Int) -> Bool {
-  claim result == (@throw is some(it) and it.shines(tick) and it.beam().touches(rect))
+// Whether the light has been thrown and is shining on this place, and the lamp showed this primary
+// when it was taken.
+pub spec fn Loan.brings(self, primary: Primary, rect: Rect, tick: Int) -> Bool {
+  @throw is some(it)
+    and is_in_effect(it.at, tick)
+    and it.beam().touches(rect)
+    and @lamp.shines(@taken_at).has(primary)
+}
 
-  throw = @throw else return false
-  throw.shines(tick) and throw.beam().touches(rect)
+pub fn Loan.light_on(self, rect: Rect, tick: Int) -> Color {
+  claim every primary: Primary { result.has(primary) == @brings(primary, rect, tick) }
+
+  throw = @throw else return color.black
+  if throw.shines(tick) and throw.beam().touches(rect) { @color() } else { color.black }
 }
 
 // The loan that this lamp is on, if it's borrowed.
@@ -75,10 +84,13 @@ pub fn loan_of(lamp: Lamp, tick: Int, loans: [Loan]) -> read Loan? {
   loans.last_where(loan => loan.holds(lamp, tick))
 }
 
+pub spec fn is_dark(lamp: Lamp, tick: Int, loans: [Loan]) -> Bool {
+  any loan in loans { loan.lamp == lamp and is_in_effect(loan.taken_at, tick) }
+}
+
 // What a lamp shows in a night with these loans.
 pub fn light_of(lamp: Lamp, tick: Int, loans: [Loan]) -> Color {
-  claim result
-    == if any loan in loans { loan.darkens(lamp, tick) } { color.black } else { lamp.shines(tick) }
+  claim result == if is_dark(lamp, tick, loans) { color.black } else { lamp.shines(tick) }
 
   if loans.any(loan => loan.darkens(lamp, tick)) { color.black } else { lamp.shines(tick) }
 }

@@ -1,6 +1,6 @@
 // One attempt at a street, from its start to the door.
 import ./collision { is_clear }
-import ./jar { Jar }
+import ./jar { Jar, is_one_press }
 import ./lamp { Lamp }
 import ./rect { meter }
 import ./runner { Keys, Runner }
@@ -85,6 +85,9 @@ pub fn Run.step(edit self, street: Street, keys: Keys) {
     used = if keys.uses_jar { pressed } else { old @jar }
     @jar.loans == used.loans and @jar.is_full == (used.is_full and @falls == old @falls)
   }
+
+  claim @jar.loans == old @jar.loans
+    or (keys.uses_jar and is_one_press(old @jar.loans, @jar.loans, street, old @tick))
 
   if @is_home { return }
   next = @moved_runner(street, keys)

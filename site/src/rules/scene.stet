@@ -24,7 +24,7 @@ pub fn Scene.color_of(self, surface: Surface) -> Color {
   surface.paint.under(@street.light_on(surface.rect, @tick, @loans))
 }
 
-spec fn would_be_solid(street: Street, surface: Surface, tick: Int, loans: [Loan]) -> Bool {
+pub spec fn would_be_solid(street: Street, surface: Surface, tick: Int, loans: [Loan]) -> Bool {
   any primary: Primary {
     surface.paint.has(primary) and street.brings(primary, surface.rect, tick, loans)
   }
@@ -62,8 +62,11 @@ pub fn Scene.is_about_to_change(self, surface: Surface) -> Bool {
   // This is asked of every surface in every frame, so its lamps are found just once.
   lighting = @street.lighting_of(surface.rect)
   reflects_now = reflects(lighting, surface, @tick, @loans)
+  prove reflects_now == would_be_solid(@street, surface, @tick, @loans)
   for later in @tick..=@tick + warning_ticks {
-    if reflects(lighting, surface, later, @loans) != reflects_now { return true }
+    reflects_then = reflects(lighting, surface, later, @loans)
+    prove reflects_then == would_be_solid(@street, surface, later, @loans)
+    if reflects_then != reflects_now { return true }
   }
 
   false

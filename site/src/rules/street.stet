@@ -1,7 +1,7 @@
 import ./color { Color, Primary }
 import ./dawn
 import ./lamp { Lamp }
-import ./loan { Loan, light_of }
+import ./loan { Loan, is_dark, light_of }
 import ./rect { Rect }
 
 // The kind only changes how a surface is decorated. They all obey the same rule.
@@ -25,9 +25,9 @@ pub data Street {
 pub spec fn Street.brings(self, primary: Primary, rect: Rect, tick: Int, loans: [Loan]) -> Bool {
   rect.top > dawn.line(tick)
     or (any lamp in @lamps {
-      lamp.beam.touches(rect) and light_of(lamp, tick, loans).has(primary)
+      lamp.beam.touches(rect) and lamp.shines(tick).has(primary) and not is_dark(lamp, tick, loans)
     })
-    or (any loan in loans { loan.lights(rect, tick) and loan.color().has(primary) })
+    or (any loan in loans { loan.brings(primary, rect, tick) })
 }
 
 pub fn Street.light_on(self, rect: Rect, tick: Int, loans: [Loan]) -> Color {
@@ -35,12 +35,24 @@ pub fn Street.light_on(self, rect: Rect, tick: Int, loans: [Loan]) -> Color {
 
   if rect.top > dawn.line(tick) { return color.white }
   var light = color.black
-  for lamp in @lamps {
+  for at, lamp in @lamps {
+    invariant every primary: Primary {
+      light.has(primary) == (any it in @lamps[..at] {
+        it.beam.touches(rect) and it.shines(tick).has(primary) and not is_dark(it, tick, loans)
+      })
+    }
+
     if lamp.beam.touches(rect) { light = light.plus(light_of(lamp, tick, loans)) }
   }
 
-  for loan in loans {
-    if loan.lights(rect, tick) { light = light.plus(loan.color()) }
+  spec lamplight = light
+  for at, loan in loans {
+    invariant every primary: Primary {
+      light.has(primary)
+        == (lamplight.has(primary) or (any it in loans[..at] { it.brings(primary, rect, tick) }))
+    }
+
+    light = light.plus(loan.light_on(rect, tick))
   }
 
   light

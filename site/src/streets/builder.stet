@@ -49,7 +49,8 @@ pub type Builder {
     x + corner_width / 2 <= @origin and is_safe_corner(@surfaces, @lamps, x)
   }
 
-// Whether a corner is open to the sky, and has white paving that its lamp lights until daybreak.
+// Whether a corner is open to the sky, and has white paving that a street lamp lights until
+// daybreak.
 pub spec fn is_safe_corner(surfaces: [Surface], lamps: [Lamp], x: Int) -> Bool {
   (left, right) = (x - corner_width / 2, x + corner_width / 2)
   is_open = every it in surfaces {
@@ -61,7 +62,8 @@ pub spec fn is_safe_corner(surfaces: [Surface], lamps: [Lamp], x: Int) -> Bool {
   }
 
   is_lit = any it in lamps {
-    it.beam.x == x
+    it.fixture == :street_lamp
+      and it.beam.x == x
       and it.beam.bottom < 0 < it.beam.top
       and it.color == color.white
       and it.other_color is none

@@ -1,6 +1,7 @@
 // What holds on every numbered street, and what that means for the player.
 import ./builder { awaits_dawn, go_out_one_by_one, is_safe_corner }
 import ../rules/dawn
+import ../rules/loan { Loan }
 import ../rules/rect { Rect }
 import ../rules/run { Run }
 import ../rules/runner { Keys }
@@ -18,10 +19,10 @@ pub spec fn is_well_built(street: Street) -> Bool {
 // The subway's floor is the last thing that daylight comes to.
 const full_day = 73 * dawn.second
 
-pub proof fn dawn_makes_everything_solid(street: Street, tick: Size, shadow: Rect) {
+pub proof fn dawn_makes_everything_solid(street: Street, tick: Size, shadow: Rect, loans: [Loan]) {
   require is_well_built(street)
 
-  spec scene = Scene { street, tick, shadow }
+  spec scene = Scene { street, tick, shadow, loans }
 
   // The run starts at night.
   claim every surface in street.surfaces { surface.rect.top <= dawn.line(0) }
@@ -36,6 +37,21 @@ pub proof fn dawn_makes_everything_solid(street: Street, tick: Size, shadow: Rec
   // In the end, that's everything.
   claim if tick >= full_day {
     every surface in street.surfaces { scene.is_solid(surface) != surface.rect.overlaps(shadow) }
+  }
+}
+
+// Whatever she has borrowed or thrown, and at any hour, each corner has paving that's lit.
+pub proof fn corners_always_hold(street: Street, tick: Int, shadow: Rect, loans: [Loan]) {
+  require is_well_built(street)
+
+  spec scene = Scene { street, tick, shadow, loans }
+  claim every x in street.corners {
+    any floor in street.surfaces {
+      floor.rect.top == 0
+        and floor.rect.left == x - 1500
+        and floor.rect.right == x + 1500
+        and (if scene.is_solid(floor) returns holds { holds or floor.rect.overlaps(shadow) })
+    }
   }
 }
 
