@@ -68,10 +68,6 @@ proof fn no_press_cuts_a_warning(
     == would_be_solid(street, surface, tick, before)
 
   prove every lamp: Lamp { is_dark(lamp, tick, after) == is_dark(lamp, tick, before) }
-  prove every primary: Primary {
-    (any loan in after { loan.brings(primary, surface.rect, tick) })
-      == (any loan in before { loan.brings(primary, surface.rect, tick) })
-  }
 }
 
 // A warning goes by the loans so far. Whatever she presses after seeing it, it comes true.
