@@ -1,6 +1,6 @@
 // Using the jar on the page. The street is number 1, where she starts under the blue OPEN sign.
 import test_tabs { BrowserTab, TestColor, css, role, wait }
-import ./playing { jar_frame, open_game, play, saved_text, way_on }
+import ./playing { jar_frame, open_game, play, saved_text, way_on, way_through }
 import ./rules/color { black, blue }
 import ./rules/runner { Keys }
 import ./viewing { Viewer, brightness, hue }
@@ -108,6 +108,23 @@ test "the lamp that a press would take is marked, and its light shows on her and
   expect marked_signs(viewer) == [5500]
   viewer.follow(List.filled(246, Keys { steer: :left }), 246)
   expect marked_signs(viewer) == [-4500]
+}
+
+// On this street she crosses a road at once, under a signal whose beam is 20 m wide.
+test "an arrowhead points to a marked lamp that's out of sight" {
+  set_time_limit(120s)
+  route = way_through(33).route
+  var viewer = Viewer(33, :phone), ticks_pointed = 0
+  for tick in 0..480 by 6 {
+    viewer.follow(route, tick)
+    beam = viewer.run.marked_lamp(viewer.street)?.beam else continue
+    left = viewer.view().left
+    is_pointed_to = [200, 250].any(by => viewer.color_at(left + by, beam.top + 450) == chalk)
+    if beam.x < left { ticks_pointed += 6 }
+    if (beam.x - left).abs() > 2000 or beam.x < left { expect is_pointed_to == (beam.x < left) }
+  }
+
+  expect ticks_pointed > 0
 }
 
 fn paving(viewer: Viewer) -> color.Color {
