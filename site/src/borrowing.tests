@@ -63,6 +63,7 @@ test "the help and the hints teach borrowing, and then throwing" {
   tab = open_game("/")
   tab.click("How to play")
   expect tab.has_text(role(:dialog), "Use your jar with ↓ or S")
+  expect tab.has_text(role(:dialog), "A fall keeps the light in the jar.")
   tab.click("Got it")
   tab.click("Run home")
   expect tab.has_text(role(:status), "↓ borrows the marked lamp's light, and throws it.")

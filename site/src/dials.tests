@@ -96,7 +96,7 @@ test "a dark lamp that isn't coming back shows nothing" {
   for tick in [240, 270, 330, 420] {
     viewer.idle_until(tick)
     expect dial_of(viewer, open_sign(viewer)) is none
-    expect viewer.tab.is_visible(if tick < 270 { "Jar: blue" } else { "Jar: empty" })
+    expect viewer.tab.is_visible("Jar: blue")
   }
 }
 

@@ -27,6 +27,14 @@ pub fn jar_frame(keys: Keys = Keys {}) -> List<Keys> {
   [Keys { ..keys, uses_jar: true }] + List.filled(search.stride - 1, keys)
 }
 
+// The first six seconds on street 1, in which she borrows the lamp that holds her up.
+pub fn fall_with_full_jar() -> List<Keys> {
+  List.filled(30, Keys { steer: :right })
+    + List.filled(150, Keys {})
+    + jar_frame()
+    + List.filled(174, Keys {})
+}
+
 // Begins street 1 with these keys, and goes on until she's standing near x, or is home.
 pub fn way_on(start: [Keys], x: Int) -> List<Keys> {
   street = plan.street_for(1)

@@ -4,7 +4,7 @@ import test_tabs { BrowserTab, css, role, wait }
 import ./playing { open_game, play, slower_way, way_through }
 import ./rules/route
 import ./streets/plan { Number }
-import ./streets/saved_runs { borrowed_again, written_out }
+import ./streets/saved_runs { bridged, written_out }
 
 with test_tabs
 
@@ -82,13 +82,13 @@ test "a run that no longer gets home is reported on its own street" {
 
 test "a best from when a fall emptied the jar is shown, and lasts through a later save" {
   set_time_limit(480s)
-  earlier = json.encode((1, written_out(borrowed_again)))
+  earlier = json.encode((1, written_out(bridged)))
   tab = open_with(saved([earlier]))
-  expect tab.texts(css(".best")) == ["Your best: 42.13 s"] and tab.texts(role(:alert)) == []
+  expect tab.texts(css(".best")) == ["Your best: 40.00 s"] and tab.texts(role(:alert)) == []
   tab.click("Next street")
   finish(tab, 2)
   reload(tab)
-  expect best_times(tab) == ["Lantern Row", "1", "42.13 s", "Magpie Lane", "2", "43.60 s"]
+  expect best_times(tab) == ["Lantern Row", "1", "40.00 s", "Magpie Lane", "2", "43.60 s"]
   expect tab.stored(:local, "best-runs") == saved([earlier, entry(2)])
 }
 

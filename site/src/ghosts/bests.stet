@@ -1,13 +1,35 @@
-// The best run on each street. Only its keys are saved, and its time is how many of them there are,
+// The best run on each street. It's saved as its keys, and its time is how many of them there are,
 // so a best time and its ghost can't come apart.
 import json { Json }
 import ../rules/route { Track }
+import ../rules/run { FallRule }
 import ../rules/runner { Keys }
 import ../rules/street { Street }
 import ../streets/plan { Number }
 
 pub data Bests { routes: Map<Int, Text> = Map(), was_damaged: Bool = false }
 pub Bests is Json { skip was_damaged }
+
+// Bests were first saved when a fall emptied the jar, so plain letters are played by that rule.
+// This goes before the letters of a run that needs the light to be kept.
+const keeping_mark = "+"
+
+fn read_entry(letters: Str) -> (List<Keys>, FallRule)? {
+  match letters.strip_prefix(keeping_mark) {
+    some(rest) => (try route.read_route(rest), :keeps_light)
+    none => (try route.read_route(letters), :spills_light)
+  }
+}
+
+// A run only gets the mark if it needs it, since a tab with an earlier version would drop it.
+fn spell_entry(street: Street, track: Track) -> Text {
+  letters = route.spell(track.route)
+  if Track.of(street, track.route, rule: :spills_light) == track {
+    letters
+  } else {
+    keeping_mark + letters
+  }
+}
 
 pub fn Bests.read(text: Str) -> Bests {
   var bests = Bests {}
@@ -30,7 +52,7 @@ pub fn Bests.take_in(edit self, text: Str) {
 
 fn entry_at_start_of(piece: Str) -> (Number, Text)? {
   (number, letters) = try json.try_decode<(Number, Text)>("[{piece.cut(']').0}]")
-  if route.read_route(letters) is none { none } else { (number, letters) }
+  if read_entry(letters) is none { none } else { (number, letters) }
 }
 
 // An entry with a damaged number may name another's street, so two for one street are raced.
@@ -47,7 +69,8 @@ fn Bests.restore(edit self, number: Number, letters: Str) {
   }
 
   // Nor does another cost it, if it gets home.
-  claim if route.read_route(letters) is some(keys) and Track.of(street_named, keys) is not none {
+  claim if read_entry(letters) is some((keys, rule))
+      and Track.of(street_named, keys, rule) is not none {
     @track_on(number, street_named) is some(after) and after.ticks() <= keys.size
   }
 
@@ -57,21 +80,28 @@ fn Bests.restore(edit self, number: Number, letters: Str) {
   }
 
   street = plan.street_for(number)
-  keys = route.read_route(letters) else return
-  if Track.of(street, keys) is some(track) { _ = @offer(number, street, track) }
+  (keys, rule) = read_entry(letters) else return
+  if Track.of(street, keys, rule) is some(track) { _ = @offer(number, street, track) }
 }
 
 // A saved route that doesn't get home, as one that was edited by hand might not, counts as none.
 pub fn Bests.track_on(self, number: Int, street: Street) -> Track? {
-  // A route that was saved is found again, for as long as it gets home.
+  // A route that was saved is found again, for as long as it gets home. One with no mark is played
+  // by the rule that every earlier version had.
   claim every keys: List<Keys> {
-    if @routes.get(number) == route.spell(keys) { result == Track.of(street, keys) }
+    if @routes.get(number) == route.spell(keys) {
+      result == Track.of(street, keys, rule: :spills_light)
+    }
+  }
+
+  claim every keys: List<Keys> {
+    if @routes.get(number) == keeping_mark + route.spell(keys) { result == Track.of(street, keys) }
   }
 
   claim if not @routes.has(number) { result is none }
 
-  letters = try @routes.get(number)
-  Track.of(street, try route.read_route(letters))
+  (keys, rule) = try read_entry(try @routes.get(number))
+  Track.of(street, keys, rule)
 }
 
 // Keeps the run if it beats the best, and returns the time that it had to beat.
@@ -82,13 +112,19 @@ pub fn Bests.offer(edit self, number: Int, street: Street, track: Track) -> Int?
   claim if result is some(best) and best <= track.route.size {
     identical(self, old self)
   } else {
-    @routes.get(number) == route.spell(track.route)
+    @routes.get(number) == spell_entry(street, track)
   }
 
   // No record is lost: the best that's read back afterward is the faster of the two.
-  claim if Track.of(street, track.route) is not none {
+  spec is_real = any rule: FallRule { Track.of(street, track.route, rule) == track }
+  claim if Track.of(street, track.route) is not none or is_real {
     @track_on(number, street) is some(best)
       and best.route.size == min(track.route.size, result else track.route.size)
+  }
+
+  // A new best comes back as the very run that it was, whichever rule it was played by.
+  claim if is_real and (if result is some(best) { track.route.size < best }) {
+    @track_on(number, street) == track
   }
 
   // A run on one street never touches another's.
@@ -98,6 +134,6 @@ pub fn Bests.offer(edit self, number: Int, street: Street, track: Track) -> Int?
 
   to_beat = @track_on(number, street).map(best => best.route.size)
   if to_beat is some(best) and best <= track.route.size { return best }
-  @routes[number] = route.spell(track.route)
+  @routes[number] = spell_entry(street, track)
   to_beat
 }

@@ -1,9 +1,10 @@
-import ../playing { way_through }
+import ../playing { fall_with_full_jar, jar_frame, way_on, way_through }
 import ../rules/color { white }
 import ../rules/rect { Rect }
 import ../rules/lamp { Beam, Lamp }
 import ../rules/runner { Keys }
 import ../rules/street { Surface }
+import ../streets/saved_runs { borrowed_again, bridged, written_out }
 
 // Holding right gets to this door in 54 ticks.
 fn short_street() -> Street {
@@ -45,6 +46,38 @@ test "a saved route that doesn't get home is no best, however short it is" {
   expect bests.track_on(5, street) is none
   expect bests.offer(5, street, after_waiting(100)) is none
   expect bests.track_on(5, street)?.ticks() == 154
+}
+
+fn way_home(start: [Keys]) -> Track {
+  street = plan.street_for(1)
+  Track.of(street, way_on(start, street.door.left)) else panic("she gets home")
+}
+
+test "a best is read back as it was run, and is only marked if it threw a light that it kept" {
+  street = plan.street_for(1)
+  for (start, mark) in [
+    (fall_with_full_jar() + jar_frame(), "+"),
+    (fall_with_full_jar(), ""),
+    (jar_frame() + jar_frame(), ""),
+  ] {
+    track = way_home(start)
+    var bests = Bests {}
+    expect bests.offer(1, street, track) is none
+    expect bests.routes.get(1) == mark + route.spell(track.route)
+    again = Bests.read(json.encode(bests))
+    expect again == bests and again.track_on(1, street) == track
+  }
+}
+
+test "two entries for a street are raced by their own rules, and the winner keeps its own" {
+  slower = written_out(borrowed_again)
+  faster = "+" + route.spell(way_home(fall_with_full_jar() + jar_frame()).route)
+  for (winner, loser) in [(faster, slower), (written_out(bridged), slower)] {
+    for entries in [[winner, loser], [loser, winner]] {
+      text = entries.map(it => json.encode((1, it))).join(",")
+      expect Bests.read(text).routes.get(1) == winner
+    }
+  }
 }
 
 fn real_bests() -> Bests {
@@ -126,7 +159,18 @@ test "what was saved reads back whole, with no damage" (runs: List<(Number, List
 }
 
 test "anything that's left out is noticed" {
-  wreck = each("[3,7]", "null", "[3]", `[3,"r?"]`, `[0,"r"]`, `["3","r"]`, `[3,"r`, `[1,"l"]`)
+  wreck = each(
+    "[3,7]",
+    "null",
+    "[3]",
+    `[3,"r?"]`,
+    `[3,"r+"]`,
+    `[3,"++r"]`,
+    `[0,"r"]`,
+    `["3","r"]`,
+    `[3,"r`,
+    `[1,"l"]`,
+  )
   found = Bests.read(`{"routes":[[1,"r"],` + wreck + "]}")
   expect found.was_damaged and found.routes.keys() == [1]
 }

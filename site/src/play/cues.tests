@@ -47,7 +47,7 @@ test "a lamp that's dark when its time comes isn't heard to go out" {
     == [:borrowed(color.blue), :lamp_out(color.blue)]
 }
 
-test "a light that's lost in a fall isn't heard as a throw, unless it's thrown in that tick" {
+test "a fall with a full jar isn't heard as a throw, unless the light is thrown in that tick" {
   var run = Run {}
   run.step(plan.street_for(1), use_jar)
   run.runner = Runner(8500, -8000)

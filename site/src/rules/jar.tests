@@ -84,21 +84,94 @@ test "a throw lights the blue paving under it for three seconds, and can't be ta
   expect it.colors(3500, 15_500) == List.filled(6, black)
 }
 
-test "a fall empties the jar, and the lamp stays dark" {
+// She borrows OPEN while she stands on paving that it lights.
+fn about_to_fall() -> Trial {
   var it = Trial {}
   it.until(50, keys: Keys { steer: :right })
   it.until(300)
   expect it.run.runner.x() == 4500
   it.press()
+  it
+}
+
+test "a fall keeps the light in the jar, and the lamp stays dark" {
+  var it = about_to_fall()
   expect it.run.jar.light() == blue
   it.until(400)
   expect it.colors(3500, 5500) == [black]
   it.until(450)
-  expect it.run.runner.x() == 0 and it.run.jar.light() is none
+  expect it.run.runner.x() == 0 and it.run.jar.light() == blue
   for time in [450, 700] {
     it.until(time)
     expect it.colors(1500, 7500) == [black, black, black] and it.marked() is none
   }
+}
+
+test "a light that was kept through a fall is thrown in the usual way, and only once" {
+  var it = about_to_fall()
+  it.until(600)
+  it.press()
+  beam = it.run.jar.loans[0].throw?.beam()
+  expect it.run.jar.light() is none and beam?.x == 9000 and beam?.top == 4000
+  for (time, slab) in [
+    (650, (black, true)),
+    (700, (blue, false)),
+    (950, (blue, true)),
+    (1000, (black, false)),
+  ] {
+    it.until(time)
+    expect (time, it.paving(5500, 7500) + it.paving(9500, 13_500)) == (time, List.filled(3, slab))
+    before = it.run.jar
+    it.press()
+    expect it.run.jar == before
+  }
+}
+
+test "the jar stays blue through three falls, and no lamp is marked while it's full" {
+  var it = Trial {}
+  it.press()
+  while it.run.tick < 4 * second {
+    it.run.step(it.street, Keys { steer: if 60 <= it.run.tick < 210 { :right } else { :straight } })
+    expect it.run.jar.light() == blue and it.marked() is none
+  }
+
+  expect it.run.falls == 3 and it.run.runner.x() == 1350
+  expect Jar().marked_lamp(it.street, it.run.runner, it.run.tick)?.beam.x == 5500
+}
+
+test "a light that she threw before a fall doesn't come back, and shines for its time" {
+  var it = about_to_fall()
+  it.until(350)
+  it.press()
+  it.until(450)
+  expect it.run.falls == 1 and it.run.runner.x() == 0 and it.run.jar.light() is none
+  expect it.run.jar.loans[0].throw?.beam().x == 13_500
+  for (time, shown) in [(550, blue), (700, blue), (750, black)] {
+    it.until(time)
+    expect (time, it.colors(9500, 17_500)) == (time, List.filled(4, shown))
+  }
+}
+
+test "a press in the tick of a fall throws from where she was, and she then faces right" {
+  var it = about_to_fall()
+  it.until(400)
+  left = Keys { steer: :left }
+  while it.run.after_step(it.street, left).falls == 0 { it.run.step(it.street, left) }
+
+  before = it.run
+  it.run.step(it.street, Keys { ..left, uses_jar: true })
+  expect it.run.falls == 1 and it.run.jar.light() is none and not it.run.runner.faces_left
+  beam = it.run.jar.loans[0].throw?.beam()
+  expect beam?.x == before.runner.x() - 9000 and beam?.top == before.runner.body.bottom + 4000
+}
+
+// No lamp of street 1 shines that far down, so OPEN is given a longer beam.
+test "a press in the tick of a fall borrows, and the light is kept" {
+  var it = standing_at(5500, 0, y: -8000)
+  open = Trial {}.run.marked_lamp(it.street) else panic("OPEN is marked at the start")
+  it.street.lamps = [Lamp { ..open, beam: lamp.Beam { ..open.beam, bottom: -9000 } }]
+  it.press()
+  expect it.run.falls == 1 and it.run.jar.light() == blue
 }
 
 test "midway between two signs she takes the right one, and keeps the color that it showed" {

@@ -73,7 +73,6 @@ fn expect_as_the_model(number: Number, seed: Int) -> Int {
     before = run
     run.step(street, keys)
     model.step(street, before, keys)
-    if run.falls > before.falls { model.jar = none }
     expect run.jar.light() == model.jar
     for surface in near {
       lit = surface.paint.under(model.light_on(street, surface.rect, run.tick))

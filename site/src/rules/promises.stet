@@ -6,15 +6,17 @@ import ./lamp { Lamp }
 import ./loan { Loan, is_dark }
 import ./rect { Rect }
 import ./route { replayed }
+import ./run { FallRule }
 import ./runner { Keys }
 import ./scene { would_be_solid }
 import ./street { Street, Surface }
 
 // Whether every step returns, which it does unless a number overflows.
-spec fn can_be_played(street: Street, route: [Keys]) -> Bool {
+spec fn can_be_played(street: Street, route: [Keys], rule: FallRule) -> Bool {
   keys = route.last() else return true
   earlier = route[..route.size - 1]
-  can_be_played(street, earlier) and replayed(street, earlier).after_step(street, keys) returns _
+  can_be_played(street, earlier, rule)
+    and replayed(street, earlier, rule).after_step(street, keys) returns _
 }
 
 // Whether a press took this light from one of the street's lamps, and only a later press threw it.
@@ -29,29 +31,37 @@ spec fn is_pressed(route: [Keys], tick: Int) -> Bool {
   0 <= tick < route.size and route[tick].uses_jar
 }
 
-pub proof fn light_is_only_borrowed(street: Street, route: [Keys]) {
-  require can_be_played(street, route)
+pub proof fn light_is_only_borrowed(street: Street, route: [Keys], rule: FallRule) {
+  require can_be_played(street, route, rule)
 
-  spec run = replayed(street, route)
+  spec run = replayed(street, route, rule)
   claim every loan in run.jar.loans { is_honest(loan, street, route) }
   claim run.is_home or run.tick == route.size
 
-  if route.size > 0 { light_is_only_borrowed(street, route[..route.size - 1]) }
+  if route.size > 0 {
+    light_is_only_borrowed(street, route[..route.size - 1], rule)
+  }
 }
 
 // This also covers a run with no press at all, whose street is its own at every tick.
-pub proof fn four_seconds_leave_no_trace(street: Street, route: [Keys], rect: Rect, tick: Int) {
-  require can_be_played(street, route)
+pub proof fn four_seconds_leave_no_trace(
+  street: Street,
+  route: [Keys],
+  rule: FallRule,
+  rect: Rect,
+  tick: Int,
+) {
+  require can_be_played(street, route, rule)
   require every at, keys in route {
     if keys.uses_jar { at + 4 * second <= tick }
   }
 
-  spec loans = replayed(street, route).jar.loans
+  spec loans = replayed(street, route, rule).jar.loans
   claim every primary: Primary {
     street.brings(primary, rect, tick, loans) == street.brings(primary, rect, tick, [])
   }
 
-  light_is_only_borrowed(street, route)
+  light_is_only_borrowed(street, route, rule)
 }
 
 // A press changes no light in the past, or for as far ahead as the picture has warned her.
@@ -74,23 +84,24 @@ proof fn no_press_cuts_a_warning(
 pub proof fn warnings_come_true(
   street: Street,
   route: [Keys],
+  rule: FallRule,
   seen: Int,
   surface: Surface,
   tick: Int,
 ) {
-  require can_be_played(street, route)
+  require can_be_played(street, route, rule)
   require 0 <= seen <= route.size and tick <= seen + 3 * second / 4
 
-  spec loans = replayed(street, route).jar.loans
-  spec foreseen = replayed(street, route[..seen]).jar.loans
+  spec loans = replayed(street, route, rule).jar.loans
+  spec foreseen = replayed(street, route[..seen], rule).jar.loans
   claim would_be_solid(street, surface, tick, loans)
     == would_be_solid(street, surface, tick, foreseen)
 
   if seen == route.size { return }
   earlier = route[..route.size - 1]
-  warnings_come_true(street, earlier, seen, surface, tick)
-  light_is_only_borrowed(street, earlier)
-  before = replayed(street, earlier)
+  warnings_come_true(street, earlier, rule, seen, surface, tick)
+  light_is_only_borrowed(street, earlier, rule)
+  before = replayed(street, earlier, rule)
   if loans != before.jar.loans {
     no_press_cuts_a_warning(street, before.jar.loans, loans, before.tick, surface, tick)
   }

@@ -2,7 +2,7 @@
 // so a ghost obeys the light just as the player did.
 import ./loan { Loan }
 import ./rect { meter }
-import ./run { Run }
+import ./run { FallRule, Run }
 import ./runner { Keys, Runner }
 import ./street { Street }
 
@@ -18,37 +18,39 @@ pub type Track {
   claim @poses.size == @route.size + 1
 
 // The run that these keys give, from the start of the street.
-pub spec fn replayed(street: Street, route: [Keys]) -> Run {
-  keys = route.last() else return Run {}
-  replayed(street, route[..route.size - 1]).after_step(street, keys)
+pub spec fn replayed(street: Street, route: [Keys], rule: FallRule) -> Run {
+  keys = route.last() else return Run { rule }
+  replayed(street, route[..route.size - 1], rule).after_step(street, keys)
 }
 
 // Returns none unless the route gets home, and does so on its very last tick.
-pub fn Track.of(street: Street, route: [Keys]) -> Track? {
+pub fn Track.of(street: Street, route: [Keys], rule: FallRule = :keeps_light) -> Track? {
   claim if result is some(track) {
     track.route == route and track.poses[route.size].body.overlaps(street.door)
   }
 
   // Every route that gets home on its last tick is taken, and no other.
   claim (result is not none)
-    == (replayed(street, route).is_home
-      and (every tick in 0..route.size { not replayed(street, route[..tick]).is_home }))
+    == (replayed(street, route, rule).is_home
+      and (every tick in 0..route.size { not replayed(street, route[..tick], rule).is_home }))
 
   // A ghost is where the runner was at each tick, and its time is what her clock showed.
   claim if result is some(track) {
-    every tick in 0..=route.size { track.poses[tick] == replayed(street, route[..tick]).runner }
+    every tick in 0..=route.size {
+      track.poses[tick] == replayed(street, route[..tick], rule).runner
+    }
   }
 
-  claim if result is not none { replayed(street, route).tick == route.size }
+  claim if result is not none { replayed(street, route, rule).tick == route.size }
 
   // It borrows and throws just as she did.
-  claim if result is some(track) { track.loans == replayed(street, route).jar.loans }
+  claim if result is some(track) { track.loans == replayed(street, route, rule).jar.loans }
 
-  var run = Run {}
+  var run = Run { rule }
   var poses: List<Runner> = [run.runner]
   for at, keys in route {
-    invariant run == replayed(street, route[..at]) and run.tick == at
-    invariant every tick in 0..=at { poses[tick] == replayed(street, route[..tick]).runner }
+    invariant run == replayed(street, route[..at], rule) and run.tick == at
+    invariant every tick in 0..=at { poses[tick] == replayed(street, route[..tick], rule).runner }
 
     if run.is_home { return none }
     run.step(street, keys)

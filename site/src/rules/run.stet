@@ -10,6 +10,9 @@ import ./street { Street }
 // She has fallen out of the street once her head is below this.
 const depths = -6 * meter
 
+// A fall used to empty the jar. That rule is only for playing back a saved best.
+pub type FallRule = keeps_light | spills_light
+
 pub data Run {
   runner: Runner = Runner(0, 0),
   jar: Jar = Jar(),
@@ -18,6 +21,7 @@ pub data Run {
   corner: Int = 0,
   falls: Int = 0,
   is_home: Bool = false,
+  rule: FallRule = :keeps_light,
 }
 
 // What the player sees now, and what the next step collides with.
@@ -79,12 +83,16 @@ pub fn Run.step(edit self, street: Street, keys: Keys) {
     is_clear((old self).scene(street), @runner.body, @runner.body)
   }
 
-  // Only a press changes the jar, except that a fall empties it. A fall ends no loan.
+  // Only a press changes the jar, and it does the same whether or not she falls in that tick. Under
+  // the old rule a fall then empties the jar, but ends no loan.
   spec pressed = (old @jar).after_press(street, old @runner, old @tick)
   claim if not old @is_home {
     used = if keys.uses_jar { pressed } else { old @jar }
-    @jar.loans == used.loans and @jar.is_full == (used.is_full and @falls == old @falls)
+    is_spilled = @rule == :spills_light and @falls != old @falls
+    @jar.loans == used.loans and @jar.is_full == (used.is_full and not is_spilled)
   }
+
+  claim @rule == old @rule
 
   claim @jar.loans == old @jar.loans
     or (keys.uses_jar and is_one_press(old @jar.loans, @jar.loans, street, old @tick))
@@ -100,7 +108,7 @@ pub fn Run.step(edit self, street: Street, keys: Keys) {
 
   if @runner.body.top < depths {
     @runner = Runner(@corner, 0)
-    @jar.spill()
+    if @rule == :spills_light { @jar.spill() }
     @falls += 1
   }
 

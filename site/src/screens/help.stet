@@ -50,7 +50,7 @@ pub view Help(on.close) {
       <kbd>"S"</kbd>
       ", or its pad. Empty, it borrows the light of the marked lamp, which goes dark for three "
       "seconds and may open a wall. Full, it throws that light ahead of you, to bridge a gap for "
-      "three seconds. A fall empties it."
+      "three seconds. A fall keeps the light in the jar."
     </p>
     <shortcuts.Sheet commands={keyboard.commands}/>
     <button class="primary" on.click={on.close()}>"Got it"</button>

@@ -58,8 +58,8 @@ test "the same keys take her where they always did" {
   expect falls > 0 and digest(places) == 749_394_262
 }
 
-// Two bests on street 1 from when a fall emptied the jar, as each letter and how often it repeats.
-// In the first she loses OPEN's light in a fall, borrows it again, and stands on what it lights.
+// Three bests on street 1 from when a fall emptied the jar, as each letter and how often it
+// repeats. In the first she loses OPEN's light in a fall, borrows it again, and throws it.
 pub const borrowed_again = """
   j1 s59 r60 s120 j1 s119 j1 s53 r12 R12 r18 s60 r12 R6 r48 R6 r48 R6 r12 l6 s6 r156 R12 r240 R6 L6
   r6 R6 r6 l6 L6 r72 l6 r12 R12 r30 R6 r36 R12 r234 R6 r36 R6 r36 R6 r42 R6 r6 l12 r12 l6 s84 r90 R6
@@ -71,6 +71,13 @@ const pressed_in_vain = """
   r30 s150 j1 s179 j1 s5 r12 R12 r30 R6 r48 R6 r48 R6 r18 l12 r156 R6 r72 s6 r6 s30 r90 s30 r90 L6
   l6 R6 r6 R6 r6 l6 R6 r72 l6 r12 R12 r30 R6 r36 R12 r234 R6 r36 R6 r36 R6 r72 R12 r36 R6 r66 R12
   r48 R12 r30 R6 r48 R6 r48 R6 r18 l12 r102 R6 r246
+  """
+
+// The third begins like the first, and stands on what that throw lights. It only gets home so.
+pub const bridged = """
+  j1 s59 r60 s120 j1 s119 j1 s53 r6 R6 r36 s48 r6 R6 r42 R6 r48 R6 r12 l6 s6 r156 R12 r240 R6 L6 r6
+  R6 r6 l6 L6 r72 l6 r12 R12 r30 R6 r36 R12 r234 R6 r36 R6 r36 R6 r72 R12 r36 R6 r66 R12 r48 R12 r30
+  R6 r48 R6 r48 R6 r18 l12 r102 R6 r246
   """
 
 pub fn written_out(repeats: Str) -> Text {
@@ -96,4 +103,7 @@ test "a best from when a fall emptied the jar keeps its time and its ghost" {
   expect first.ticks() == 2528 and presses(first) == [(0, none), (240, 360)]
   expect second.ticks() == 2400 and presses(second) == [(180, none)]
   expect (path_digest(first), path_digest(second)) == (921_096_682, 101_780_270)
+  third = ghost_of(bridged)
+  expect third.ticks() == 2400 and presses(third) == presses(first)
+  expect Track.of(street_for(1), third.route) is none
 }
