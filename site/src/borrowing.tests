@@ -1,6 +1,6 @@
 // Using the jar on the page. The street is number 1, where she starts under the blue OPEN sign.
 import test_tabs { BrowserTab, TestColor, css, role, wait }
-import ./playing { jar_frame, open_game, play, saved_text, way_on, way_through }
+import ./playing { fall_with_full_jar, jar_frame, open_game, play, saved_text, way_on, way_through }
 import ./rules/color { black, blue }
 import ./rules/runner { Keys }
 import ./viewing { Viewer, brightness, hue }
@@ -128,8 +128,8 @@ test "an arrowhead points to a marked lamp that's out of sight" {
   expect ticks_pointed > 0
 }
 
-fn paving(viewer: Viewer) -> color.Color {
-  pixel = viewer.color_at(4500, -300)
+fn paving(viewer: Viewer, x: Int = 4500) -> color.Color {
+  pixel = viewer.color_at(x, -300)
   if brightness(pixel) == 0 { black } else { hue(pixel) }
 }
 
@@ -152,6 +152,87 @@ test "a pause changes nothing for the jar, and R empties it and brings the lamp 
   tab.press("r")
   wait(100ms)
   expect clock_and_jar(tab) == ("0.00", "Jar: empty") and paving(viewer) == blue
+}
+
+// She has to be facing right.
+fn holds_blue(viewer: Viewer) -> Bool {
+  her = viewer.run.runner
+  is_drawn = viewer.color_at(her.x() - 260, her.body.bottom + 560) == blue_light
+  expect viewer.tab.texts(css(".jar")) == [if is_drawn { "Jar: blue" } else { "Jar: empty" }]
+  is_drawn
+}
+
+// The three slabs that a blue light lights from 9 m along.
+fn bridge(viewer: Viewer) -> List<color.Color> {
+  [6500, 10_500, 12_500].map(x => paving(viewer, x))
+}
+
+test "a light that's kept through a fall shows on her and by the clock, and a press throws it" {
+  set_time_limit(240s)
+  var viewer = Viewer(1, :close)
+  viewer.follow(fall_with_full_jar(), 240)
+
+  // She's dropping through the middle of her slab, so this looks beside her.
+  expect paving(viewer, 5200) == black
+  viewer.idle_until(270)
+  expect viewer.run.falls == 1 and viewer.run.runner.x() == 0 and holds_blue(viewer)
+  viewer.idle_until(360)
+  viewer.use_jar()
+  expect not holds_blue(viewer)
+  for (tick, shown) in [(390, black), (420, blue), (570, blue), (600, black)] {
+    viewer.idle_until(tick)
+    expect (tick, bridge(viewer)) == (tick, List.filled(3, shown))
+    expect (viewer.color_at(9150, 4000) == blue_light) == (shown == blue)
+  }
+}
+
+test "after three falls the jar is still blue, and OPEN shines on her with no mark" {
+  set_time_limit(240s)
+  route = jar_frame() + List.filled(54, Keys {}) + List.filled(150, Keys { steer: :right })
+  var viewer = Viewer(1, :close)
+  for tick in 6..=route.size by 6 {
+    viewer.follow(route, tick)
+    expect viewer.tab.texts(css(".jar")) == ["Jar: blue"]
+  }
+
+  viewer.idle_until(240)
+  expect viewer.run.falls == 3 and holds_blue(viewer)
+  expect paving(viewer) == blue and marked_signs(viewer) == []
+}
+
+test "a light that's thrown before a fall leaves the jar empty, and holds the paving after CAFE" {
+  set_time_limit(240s)
+  var viewer = Viewer(1, :close)
+  viewer.follow(fall_with_full_jar(), 210)
+  viewer.use_jar()
+  viewer.idle_until(270)
+  expect viewer.run.falls == 1 and not holds_blue(viewer)
+  for (tick, shown) in [(330, blue), (420, blue), (450, black)] {
+    viewer.idle_until(tick)
+    slabs = [10_500, 12_500, 14_500, 16_500].map(x => paving(viewer, x))
+    expect (tick, slabs) == (tick, List.filled(4, shown))
+  }
+}
+
+test "R empties a jar that was kept through a fall, and OPEN shines and is marked" {
+  set_time_limit(240s)
+  var viewer = Viewer(1, :close)
+  start = copy viewer
+  viewer.follow(fall_with_full_jar(), 270)
+  expect holds_blue(viewer)
+  viewer.tab.press("r")
+  wait(100ms)
+  expect not holds_blue(start) and paving(start) == blue and marked_signs(start) == [5500]
+}
+
+test "another street empties a jar that was kept through a fall" {
+  set_time_limit(120s)
+  tab = start_run()
+  play(tab, fall_with_full_jar())
+  expect clock_and_jar(tab) == ("6.00", "Jar: blue")
+  tab.press("p")
+  for label in ["Choose a street", "Next street", "Run home"] { tab.click(label) }
+  expect tab.address() == "/?street=2" and clock_and_jar(tab) == ("0.00", "Jar: empty")
 }
 
 const door = 272_500
@@ -197,4 +278,22 @@ test "a ghost's borrowing and throwing are marked, and change nothing in her str
   viewer.tab.press("g")
   viewer.idle_until(240)
   expect not has_ghost_mark(viewer, 6250, 4450) and not has_ghost_mark(viewer, 9000, 4000)
+}
+
+test "a best that threw a kept light has the same time after a reload, and its ghost throws it too" {
+  set_time_limit(480s)
+  tab = start_run()
+  play(tab, way_on(fall_with_full_jar() + jar_frame(), door))
+  wait(1200ms)
+  expect tab.texts(css(".time")) == ["40.00 s"]
+  expect tab.is_visible("1 fall") and tab.is_visible("1 lamp borrowed")
+  tab.reload()
+  expect tab.is_visible("Your best: 40.00 s")
+  tab.close()
+
+  var viewer = Viewer(1, :close)
+  viewer.tab.press("g")
+  viewer.follow(List.filled(6, Keys { is_jumping: true }), 6)
+  viewer.idle_until(420)
+  expect has_ghost_mark(viewer, 9000, 4000) and bridge(viewer) == [black, black, black]
 }

@@ -1,7 +1,7 @@
 // Checks that each surface's stitches tell its paint, and whether it's about to change.
 import test_tabs { TestColor }
 import ./ghosts/search { stride }
-import ./playing { jar_frame, run_of, way_on, way_through }
+import ./playing { fall_with_full_jar, jar_frame, run_of, way_on, way_through }
 import ./rules/color { Color, black, blue, red }
 import ./rules/dawn { second }
 import ./rules/lamp
@@ -149,6 +149,17 @@ test "paving has thick stitches before a borrowed lamp goes dark, and before a t
   ) == [:thin(blue), :thick(blue), :thin(red), :thick(blue), :thick(blue), :thin(blue)]
   expect watch(edit viewer, paving, 420) == (:plain, false)
   expect watch(edit viewer, paving, 570) == (:thick(black), true)
+}
+
+test "paving has thick stitches before a light that was kept through a fall lands" {
+  set_time_limit(240s)
+  var viewer = Viewer(1, :close)
+  viewer.follow(fall_with_full_jar(), 360)
+  viewer.use_jar()
+  viewer.idle_until(390)
+  for left in [5500, 9500, 11_500] {
+    expect look_at(viewer, find(viewer.street, :paving, left)).stitches == :thick(blue)
+  }
 }
 
 test "a shutter that she's inside when her own light lands waits for her, with thick stitches" {
