@@ -59,6 +59,11 @@ test "the lamplighter has no jar" {
   expect tab.texts(role(:timer)) == ["0.20"] and tab.count(css(".jar")) == 0
 }
 
+const borrowing =
+  "Your jar can borrow the marked lamp's light, which opens what it lit. Press ↓ or S."
+
+const throwing = "Throw the light ahead of you, to bridge a gap for three seconds. Press ↓ or S."
+
 test "the help and the hints teach borrowing, and then throwing" {
   tab = open_game("/")
   tab.click("How to play")
@@ -69,12 +74,35 @@ test "the help and the hints teach borrowing, and then throwing" {
   expect tab.has_text(role(:status), "↓ borrows the marked lamp's light, and throws it.")
   tab.press("space")
   wait(2s)
-  borrowing = "Your jar can borrow the marked lamp's light, which opens what it lit. Press ↓ or S."
   expect tab.texts(role(:status)) == [borrowing]
   tab.press("r")
   tab.press("down")
   wait(100ms)
-  throwing = "Throw the light ahead of you, to bridge a gap for three seconds. Press ↓ or S."
+  expect tab.texts(role(:status)) == [throwing]
+}
+
+// Presses a key, and returns the hint that's up after a while.
+fn hint_after(tab: BrowserTab, key: Str, time: Duration) -> Text {
+  tab.press(key)
+  wait(time)
+  tab.texts(role(:status))[0]
+}
+
+test "the hint about borrowing goes as the jar fills, and the one about throwing as it empties" {
+  tab = start_run()
+  expect hint_after(tab, "space", 2500ms) == borrowing
+  expect hint_after(tab, "down", 100ms) == throwing
+
+  // The jar is empty again within the first hint's five seconds, but that doesn't come back.
+  expect hint_after(tab, "down", 100ms) == ""
+  tab.press("r")
+  expect hint_after(tab, "down", 1s) == throwing
+  expect hint_after(tab, "down", 100ms) == ""
+}
+
+test "the hint about throwing stays up through a fall" {
+  tab = start_run()
+  play(tab, fall_with_full_jar())
   expect tab.texts(role(:status)) == [throwing]
 }
 

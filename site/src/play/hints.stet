@@ -22,7 +22,7 @@ const read_for = 3 * dawn.second
 // The line that's shown before the clock starts has only just told of the jar.
 const first_reminder = 2 * dawn.second
 
-pub type Hints { given: List<Hint> = [], given_at: Int = 0 }
+pub type Hints { given: List<Hint> = [], latest: Hint? = none, given_at: Int = 0 }
 
 pub fn Hints.new() -> Hints { Hints {} }
 
@@ -41,19 +41,27 @@ pub fn Hints.notice(edit self, cue: Cue, tick: Int) {
 
 // These are tried in every tick that they apply to, so they wait for another hint to be read.
 pub fn Hints.notice_jar(edit self, run: Run, street: Street) {
+  // No hint is left up whose key would do the opposite of what it says.
+  claim every tick: Int {
+    @current(tick) != if run.jar.is_full { Hint.borrowing } else { Hint.throwing }
+  }
+
+  untrue = if run.jar.is_full { Hint.borrowing } else { Hint.throwing }
+  if @latest == untrue { @latest = none }
   is_unused = run.jar.loans.is_empty() and run.tick >= first_reminder
   if is_unused and run.marked_lamp(street) is not none { @give(:borrowing, run.tick) }
   if run.jar.is_full { @give(:throwing, run.tick) }
 }
 
 fn Hints.give(edit self, hint: Hint, tick: Int) {
-  if @given.has(hint) or (@given.size > 0 and tick < @given_at + read_for) { return }
+  if @given.has(hint) or (@latest is not none and tick < @given_at + read_for) { return }
   @given.push(hint)
+  @latest = hint
   @given_at = tick
 }
 
 pub fn Hints.current(self, tick: Int) -> Hint? {
-  if tick < @given_at + shown_for { @given.last() } else { none }
+  if tick < @given_at + shown_for { @latest } else { none }
 }
 
 test "a hint is given once, has time to be read, and then goes" {
