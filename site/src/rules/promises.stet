@@ -37,10 +37,25 @@ pub proof fn light_is_only_borrowed(street: Street, route: [Keys], rule: FallRul
   spec run = replayed(street, route, rule)
   claim every loan in run.jar.loans { is_honest(loan, street, route) }
   claim run.is_home or run.tick == route.size
+  claim run.rule == rule
 
   if route.size > 0 {
     light_is_only_borrowed(street, route[..route.size - 1], rule)
   }
+}
+
+// However often she falls, the jar is as her last press left it: empty, or with the same light.
+pub proof fn only_a_press_changes_the_jar(street: Street, route: [Keys], since: Int) {
+  require can_be_played(street, route, :keeps_light) and 0 <= since <= route.size
+  require every at in since..route.size { not route[at].uses_jar }
+
+  spec run = replayed(street, route, :keeps_light)
+  claim run.jar == replayed(street, route[..since], :keeps_light).jar
+
+  if since == route.size { return }
+  earlier = route[..route.size - 1]
+  only_a_press_changes_the_jar(street, earlier, since)
+  light_is_only_borrowed(street, earlier, :keeps_light)
 }
 
 // This also covers a run with no press at all, whose street is its own at every tick.
