@@ -1,19 +1,10 @@
-import test_tabs { BrowserTab, css, open_blank_tab, role, wait }
+import test_tabs { BrowserTab, css, role, wait }
 import ./rules/color
 import ./rules/runner { Keys }
+import ./touching { open_phone }
 import ./viewing { Viewer, brightness, hue }
 
 with test_tabs
-
-fn open_phone(width: Int, height: Int) -> BrowserTab {
-  tab = open_blank_tab()
-  tab.add_touch_screen()
-  tab.resize(width, height)
-  tab.set_frame_rate(10)
-  tab.visit("/")
-  wait(200ms)
-  tab
-}
 
 test "one thumb slides from left to right while the other jumps" {
   tab = open_phone(360, 700)

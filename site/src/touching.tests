@@ -1,0 +1,23 @@
+// Helpers that play the page by touch.
+import test_tabs { BrowserTab, css, open_blank_tab, wait }
+
+pub fn open_phone(width: Int, height: Int) -> BrowserTab {
+  tab = open_blank_tab()
+  tab.add_touch_screen()
+  tab.resize(width, height)
+  tab.set_frame_rate(10)
+  tab.visit("/")
+  wait(200ms)
+  tab
+}
+
+pub fn start_by_touch(width: Int, height: Int) -> BrowserTab {
+  tab = open_phone(width, height)
+  tab.tap("Run home")
+  tab
+}
+
+pub fn hold_right(tab: BrowserTab) { tab.finger_down(css(".steer"), 150.0, 70.0) }
+
+// A touch brings the pads back after a key.
+pub fn show_pads(tab: BrowserTab) { tab.tap(css("canvas")) }
