@@ -1,13 +1,13 @@
 // What the page's words leave in sight.
 import test_tabs { BoundingBox, BrowserTab, css, role, wait }
-import ./picture/camera { Camera, Focus }
+import ./picture/camera { Camera, Focus, ceiling }
 import ./play/hints { Hint }
-import ./playing { fall_with_full_jar, play, way_through }
+import ./playing { fall_with_full_jar, play, save_route, way_through }
 import ./rules/rect { Rect, meter }
 import ./rules/run { Run }
 import ./rules/runner { Keys }
-import ./streets/plan
-import ./touching { hold_right, show_pads, start_by_touch }
+import ./streets/plan { Number }
+import ./touching { hold_right, open_phone, show_pads, start_by_touch }
 
 with test_tabs
 
@@ -30,9 +30,15 @@ fn expect_advice_to_fit(tab: BrowserTab, width: Int, height: Int) {
   expect (width, height, others.filter(it => it.overlaps(box))) == (width, height, [])
 }
 
-// She has got there by these keys on street 1. A surface counts whole if any of it is within 3 m.
-fn expect_her_in_sight(tab: BrowserTab, width: Int, height: Int, route: [Keys]) {
-  street = plan.street_for(1)
+// She has got there by these keys. A surface counts whole if any of it is within 3 m.
+fn expect_her_in_sight(
+  tab: BrowserTab,
+  width: Int,
+  height: Int,
+  route: [Keys],
+  number: Number = 1,
+) {
+  street = plan.street_for(number)
   var run = Run {}, focus = Focus {}
   for keys in route {
     run.step(street, keys)
@@ -80,4 +86,78 @@ test "the hint about the lamps leaves her in sight in the subway" {
     tab.resize(width, height)
     expect_her_in_sight(tab, width, height, route)
   }
+}
+
+// The smallest screens, some common ones, and those on either side of each change of layout.
+const screens: List<(Int, Int)> = [
+  (320, 553), (375, 553), (442, 553), (443, 553), (600, 553), (360, 640), (390, 844), (600, 750),
+  (600, 749), (568, 320), (601, 320), (667, 375), (844, 390), (1400, 320), (700, 500), (601, 651),
+  (700, 650), (700, 651), (768, 1024), (1024, 768), (1280, 720), (1920, 1080),
+]
+
+// Neither she nor any surface is ever drawn above the ceiling, which camera.stet proves. So words
+// that are up there hide nothing, wherever she is. The margin is for her scarf and her outline.
+fn expect_in_the_sky(tab: BrowserTab, words: Str, width: Int, height: Int) {
+  line = Rect { left: 0, right: 0, bottom: ceiling, top: ceiling + 100 }
+  lowest = box_of(line, Camera.on(Focus {}, width, height)).y
+  too_low = tab.bounding_boxes(css(words)).filter(it => it.y + it.height > lowest)
+  expect (width, height, too_low) == (width, height, [])
+}
+
+// Calls `check` on each screen, first as it's played by keys and then by touch.
+fn on_every_screen(tab: BrowserTab, check: fn(Int, Int)) {
+  for is_by_touch in [false, true] {
+    if is_by_touch { show_pads(tab) } else { tab.press("x") }
+    for (width, height) in screens {
+      tab.resize(width, height)
+      check(width, height)
+    }
+  }
+}
+
+// A street, and keys that bring the hint up there.
+fn way_to(hint: Hint) -> (Number, List<Keys>) {
+  match hint {
+    :falling => (1, List.filled(54, Keys { steer: :right }) + List.filled(60, Keys {}))
+    :climbing => (
+      1,
+      List.filled(60, Keys { steer: :left })
+        + List.filled(6, Keys { steer: :left, is_jumping: true }),
+    )
+    :lamps => (1, way_through(1).route[..360].list())
+    :waiting => (33, way_through(33).route[..360].list())
+    :daylight => (1, List.filled(6, Keys { steer: :left }) + List.filled(3600, Keys {}))
+    :borrowing => (1, fall_with_full_jar()[..180].list())
+    :throwing => (1, fall_with_full_jar()[..210].list())
+  }
+}
+
+test "on any screen, each hint and the clock are above all that she could need to see" {
+  set_time_limit(480s)
+  hint = each(Hint.all)
+  (number, route) = way_to(hint)
+  tab = open_phone(320, 553)
+  tab.type("Street number", "{number}")
+  tab.press("enter")
+  tab.click("Run home")
+  play(tab, route)
+  expect tab.has_text(role(:status), hint.words)
+  on_every_screen(tab, (width, height) => {
+    expect_in_the_sky(tab, ".advice p, .clock", width, height)
+    expect_advice_to_fit(tab, width, height)
+  })
+}
+
+test "on any screen, the first line leaves her in sight, and the name and best are in the sky" {
+  set_time_limit(240s)
+  longest_name: Number = 999_935
+  tab = open_phone(320, 553)
+  tab.visit("/?street={longest_name}")
+  save_route(tab, longest_name, way_through(longest_name).route)
+  tab.click("Run home")
+  expect tab.texts(css("h1")) == ["Bellwether Passage No. 999935"] and tab.count(css("p.best")) == 1
+  on_every_screen(tab, (width, height) => {
+    expect_in_the_sky(tab, ".where, .clock", width, height)
+    expect_her_in_sight(tab, width, height, [], number: longest_name)
+  })
 }

@@ -2,6 +2,8 @@ import browser
 import ./ink { Pen }
 import ../rules/rect { Rect }
 import ../rules/runner { top_speed }
+import ../rules/street { Street }
+import ../streets/promises { is_well_built }
 
 // These heights are in sight unless she climbs out of them, and at least this much of the length.
 const lowest = -4600.0
@@ -15,13 +17,21 @@ const least_ahead = 13_500
 pub data Camera { view: Rect, scale: F64 }
 
 // Where the camera is looking. It trails the runner, so that it glides back after a fall.
-pub data Focus { x: Int = 0, lift: Int = 0 }
+pub data Focus { x: Int = 0, lift: Size = 0 }
 
-// The camera rises once her head is above this, which keeps her from under the clock.
-const ceiling = 12_000
+// The picture has only sky and scenery above this, which leaves room for the clock and the hints.
+// It's a height in the street until the camera rises, and stays at the same place on the screen.
+pub const ceiling = 12_000
+
+pub proof fn surfaces_stay_under_the_ceiling(street: Street, focus: Focus) {
+  require is_well_built(street)
+  claim every surface in street.surfaces { surface.rect.top - focus.lift <= ceiling }
+}
 
 // Moves the focus on by one tick.
 pub fn Focus.follow(edit self, body: Rect) {
+  claim body.top - @lift <= ceiling
+
   @x += ((body.left + body.right) / 2 - @x) / 8
   @lift += (max(body.top - ceiling, 0) - @lift) / 6
 }
