@@ -59,10 +59,9 @@ test "the lamplighter has no jar" {
   expect tab.texts(role(:timer)) == ["0.20"] and tab.count(css(".jar")) == 0
 }
 
-const borrowing =
-  "Your jar can borrow the marked lamp's light, which opens what it lit. Press ↓ or S."
+const borrowing = "Borrow the marked lamp's light to open what it lit. Press ↓ or S."
 
-const throwing = "Throw the light ahead of you, to bridge a gap for three seconds. Press ↓ or S."
+const throwing = "Throw the light to bridge a gap for three seconds. Press ↓ or S."
 
 test "the help and the hints teach borrowing, and then throwing" {
   tab = open_game("/")

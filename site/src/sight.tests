@@ -2,7 +2,7 @@
 import test_tabs { BoundingBox, BrowserTab, css, role, wait }
 import ./picture/camera { Camera, Focus, ceiling }
 import ./play/hints { Hint }
-import ./playing { fall_with_full_jar, play, save_route, way_through }
+import ./playing { fall_with_full_jar, jar_frame, play, save_route, way_through }
 import ./rules/rect { Rect, meter }
 import ./rules/run { Run }
 import ./rules/runner { Keys }
@@ -21,11 +21,17 @@ fn box_of(rect: Rect, camera: Camera) -> BoundingBox {
   }
 }
 
-// All of it has to be in the window, and clear of the clock and the controls.
+fn expect_in_the_window(tab: BrowserTab, things: Str, width: Int, height: Int) {
+  for box in tab.bounding_boxes(css(things)) {
+    expect 0.0 <= box.x and box.x + box.width <= F64(width)
+    expect 0.0 <= box.y and box.y + box.height <= F64(height)
+  }
+}
+
+// It mustn't cover the clock or a control, or push one out of the window.
 fn expect_advice_to_fit(tab: BrowserTab, width: Int, height: Int) {
+  expect_in_the_window(tab, ".advice p, .clock, button", width, height)
   box = tab.bounding_box(css(".advice p"))
-  expect 0.0 <= box.x and box.x + box.width <= F64(width)
-  expect 0.0 <= box.y and box.y + box.height <= F64(height)
   others = tab.bounding_boxes(css(".clock, .jar span, button, .steer, .jump, .jar-pad"))
   expect (width, height, others.filter(it => it.overlaps(box))) == (width, height, [])
 }
@@ -115,32 +121,25 @@ fn on_every_screen(tab: BrowserTab, check: fn(Int, Int)) {
   }
 }
 
-// A street, and keys that bring the hint up there.
-fn way_to(hint: Hint) -> (Number, List<Keys>) {
+// Keys that bring the hint up on street 1.
+fn way_to(hint: Hint) -> List<Keys> {
+  (still, left, right) = (Keys {}, Keys { steer: :left }, Keys { steer: :right })
   match hint {
-    :falling => (1, List.filled(54, Keys { steer: :right }) + List.filled(60, Keys {}))
-    :climbing => (
-      1,
-      List.filled(60, Keys { steer: :left })
-        + List.filled(6, Keys { steer: :left, is_jumping: true }),
-    )
-    :lamps => (1, way_through(1).route[..360].list())
-    :waiting => (33, way_through(33).route[..360].list())
-    :daylight => (1, List.filled(6, Keys { steer: :left }) + List.filled(3600, Keys {}))
-    :borrowing => (1, fall_with_full_jar()[..180].list())
-    :throwing => (1, fall_with_full_jar()[..210].list())
+    :falling => List.filled(54, right) + List.filled(60, still)
+    :climbing => List.filled(24, left) + List.filled(30, Keys { ..left, is_jumping: true })
+    :lamps => way_through(1).route[..360]
+    :waiting => jar_frame() + List.filled(198, still) + List.filled(30, right)
+    :daylight => List.filled(6, left) + List.filled(3600, still)
+    :borrowing => fall_with_full_jar()[..180]
+    :throwing => fall_with_full_jar()[..210]
   }
 }
 
 test "on any screen, each hint and the clock are above all that she could need to see" {
   set_time_limit(480s)
   hint = each(Hint.all)
-  (number, route) = way_to(hint)
-  tab = open_phone(320, 553)
-  tab.type("Street number", "{number}")
-  tab.press("enter")
-  tab.click("Run home")
-  play(tab, route)
+  tab = start_by_touch(320, 553)
+  play(tab, way_to(hint))
   expect tab.has_text(role(:status), hint.words)
   on_every_screen(tab, (width, height) => {
     expect_in_the_sky(tab, ".advice p, .clock", width, height)
@@ -160,4 +159,14 @@ test "on any screen, the first line leaves her in sight, and the name and best a
     expect_in_the_sky(tab, ".where, .clock", width, height)
     expect_her_in_sight(tab, width, height, [], number: longest_name)
   })
+}
+
+test "on any screen, the wider buttons for watching the lamplighter fit beside the clock" {
+  set_time_limit(120s)
+  tab = open_phone(320, 553)
+  tab.tap("Watch the lamplighter")
+  for (width, height) in screens {
+    tab.resize(width, height)
+    expect_in_the_window(tab, ".where, .clock, button", width, height)
+  }
 }

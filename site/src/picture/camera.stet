@@ -33,7 +33,10 @@ pub fn Focus.follow(edit self, body: Rect) {
   claim body.top - @lift <= ceiling
 
   @x += ((body.left + body.right) / 2 - @x) / 8
-  @lift += (max(body.top - ceiling, 0) - @lift) / 6
+
+  // It rises with her at once, and glides back down.
+  needed = max(body.top - ceiling, 0)
+  @lift = if needed > @lift { needed } else { @lift + (needed - @lift) / 6 }
 }
 
 // The runner stands left of the middle, so that the player can see what's coming.

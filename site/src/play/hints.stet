@@ -4,14 +4,15 @@ import ../rules/dawn
 import ../rules/run { Run }
 import ../rules/street { Street }
 
+// With its key or pad, each has to fit in two short lines above the roofs of a phone on its side.
 pub table Hint | words: Str {
   falling      | "Black things can't hold you. A fall only costs time."
   climbing     | "Jump again while you're against a wall, and again, to climb it."
   lamps        | "The lamps are going out. A crawling outline is about to change."
   waiting      | "Nothing turns solid until you're clear of it."
-  daylight     | "In daylight everything is solid. If a shutter has closed, go over the top."
-  borrowing    | "Your jar can borrow the marked lamp's light, which opens what it lit."
-  throwing     | "Throw the light ahead of you, to bridge a gap for three seconds."
+  daylight     | "In daylight, all is solid. If a shutter has closed, go over the top."
+  borrowing    | "Borrow the marked lamp's light to open what it lit."
+  throwing     | "Throw the light to bridge a gap for three seconds."
 }
 
 const shown_for = 5 * dawn.second

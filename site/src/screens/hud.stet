@@ -11,9 +11,17 @@ import ../play/timing
 import ../streets/plan
 import ./touch
 
+live is_new_here = rivals.saved.value.routes.size == 0
+
+live hint = if game.phase == :running and @is_new_here {
+  game.hints.current(game.run.tick)
+} else {
+  none
+}
+
 pub view Hud() {
-  <header class="hud">
-    <div class="where">
+  <header class="hud" class.watching={game.phase == :watching}>
+    <div class="where" class.under-hint={@hint is not none}>
       <h1>"{plan.name_of(address.number)} " <small>"No. {address.number}"</small></h1>
       if rivals.best is some(best) {
         <p class="best">"Your best: {timing.seconds(best.ticks())} s"</p>
@@ -38,8 +46,8 @@ pub view Hud() {
         </button>
       }
     </div>
+    <Advice/>
   </header>
-  <Advice/>
 }
 
 view Jar() {
@@ -56,10 +64,7 @@ view Jar() {
 }
 
 view Advice() {
-  live is_new_here = rivals.saved.value.routes.size == 0
-  live hint = game.hints.current(game.run.tick)
-
-  <div class="advice" class.above-thumbs={touch.is_in_use} role="status">
+  <div class="advice" class.before-start={game.phase == :ready} role="status">
     if game.phase == :ready {
       <p>
         if not touch.is_in_use {
@@ -75,7 +80,7 @@ view Advice() {
         }
         "The clock starts when you move."
       </p>
-    } else if game.phase == :running and @is_new_here and @hint is some(hint) {
+    } else if @hint is some(hint) {
       <p>
         {hint.words}
         if hint is :borrowing | :throwing {
