@@ -21,3 +21,10 @@ pub fn hold_right(tab: BrowserTab) { tab.finger_down(css(".steer"), 150.0, 70.0)
 
 // A touch brings the pads back after a key.
 pub fn show_pads(tab: BrowserTab) { tab.tap(css("canvas")) }
+
+// The thumb is finger 1.
+pub fn tap_with_another_finger(tab: BrowserTab, target: Str) {
+  box = tab.bounding_box(target)
+  tab.finger_down(target, box.width / 2.0, box.height / 2.0, finger: 2)
+  tab.finger_up(finger: 2)
+}
