@@ -1,6 +1,7 @@
 // What other fingers can do while a thumb is down.
 import test_tabs { BrowserTab, css, role, wait }
-import ./touching { hold_right, start_by_touch, tap_with_another_finger }
+import ./playing { play, way_through }
+import ./touching { hold_right, show_pads, start_by_touch, tap_with_another_finger }
 
 with test_tabs
 
@@ -28,4 +29,100 @@ test "Pause and Start again each act once while a thumb holds Right" {
   tap_with_another_finger(tab, css(".jump"))
   wait(300ms)
   expect clock_and_bar(tab) == ("0.30", "0.7%")
+}
+
+// This goes through every screen but the result, and has every kind of control.
+const tour: List<Text> = [
+  "Pause",
+  "Ghosts",
+  css("label", text: "Sound"),
+  "Ghosts",
+  "Go on",
+  "Start again",
+  "Pause",
+  "Start over",
+  "Pause",
+  "Choose a street",
+  "Next street",
+  "Previous street",
+  "How to play",
+  "Blue lamp",
+  "Got it",
+  "Best times",
+  "Close",
+  "Watch the lamplighter",
+  "Back",
+  "Watch the lamplighter",
+  "Your turn",
+  "Pause",
+  "Choose a street",
+  "Tonight's street",
+  "Street number",
+  "Run home",
+]
+
+// A thumb that slides over the street could be taken for a scroll.
+type Thumb = up | on_a_pad | sliding_on_the_street
+
+fn screens_of_tour(thumb: Thumb) -> List<Text> {
+  tab = start_by_touch(360, 900, browser: thumb.name)
+  if thumb == :on_a_pad { hold_right(tab) }
+  if thumb == :sliding_on_the_street {
+    tab.finger_down(css("canvas"), 100.0, 300.0)
+    tab.finger_move(css("canvas"), 100.0, 400.0)
+  }
+
+  tap_with_another_finger(tab, css(".jump"))
+  expect tab.count(css(".held")) == if thumb == :on_a_pad { 1 } else { 0 }
+  wait(100ms)
+  expect tab.texts(role(:timer)) == ["0.10"]
+  tap_with_another_finger(tab, "Start again")
+  var screens = List<Text>()
+  for control in tour {
+    tap_with_another_finger(tab, control)
+    wait(600ms)
+    screens.push(tab.screen())
+    if control == "Street number" { expect tab.is_focused(control) }
+  }
+
+  tab.close()
+  screens
+}
+
+test "wherever a thumb is, each control does for another finger just what it does with none down" {
+  set_time_limit(240s)
+  usual = screens_of_tour(:up)
+  for thumb in [Thumb.on_a_pad, :sliding_on_the_street] {
+    for i, screen in screens_of_tour(thumb) {
+      expect (thumb, tour[i], screen) == (thumb, tour[i], usual[i])
+    }
+  }
+}
+
+test "a tap counts though a thumb lands in the middle of it, but not if it slides off its button" {
+  tab = start_by_touch(360, 700)
+  tab.finger_down("Pause", 20.0, 20.0, finger: 2)
+  hold_right(tab)
+  tab.finger_move("Pause", 20.0, 120.0, finger: 2)
+  tab.finger_up(finger: 2)
+  expect not tab.is_visible("Paused")
+  tab.finger_up()
+  tab.finger_down("Pause", 20.0, 20.0, finger: 2)
+  hold_right(tab)
+  tab.finger_up()
+  tab.finger_up(finger: 2)
+  expect tab.is_visible("Paused")
+}
+
+test "the result's buttons work for another finger, with a thumb held through the door" {
+  set_time_limit(480s)
+  route = way_through(1).route
+  tab = start_by_touch(360, 700)
+  play(tab, route[..2436])
+  show_pads(tab)
+  hold_right(tab)
+  wait(2s)
+  expect tab.is_visible("Home before dawn")
+  tap_with_another_finger(tab, "Run again")
+  expect tab.count(role(:dialog)) == 0 and clock_and_bar(tab) == ("0.00", "0%")
 }

@@ -1,8 +1,8 @@
 // Helpers that play the page by touch.
 import test_tabs { BrowserTab, css, open_blank_tab, wait }
 
-pub fn open_phone(width: Int, height: Int) -> BrowserTab {
-  tab = open_blank_tab()
+pub fn open_phone(width: Int, height: Int, browser: Str = "tab") -> BrowserTab {
+  tab = open_blank_tab(browser)
   tab.add_touch_screen()
   tab.resize(width, height)
   tab.set_frame_rate(10)
@@ -11,8 +11,8 @@ pub fn open_phone(width: Int, height: Int) -> BrowserTab {
   tab
 }
 
-pub fn start_by_touch(width: Int, height: Int) -> BrowserTab {
-  tab = open_phone(width, height)
+pub fn start_by_touch(width: Int, height: Int, browser: Str = "tab") -> BrowserTab {
+  tab = open_phone(width, height, browser)
   tab.tap("Run home")
   tab
 }
