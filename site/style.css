@@ -20,6 +20,9 @@ html, body { margin: 0; background: #100d26; color: #fff8ec; overscroll-behavior
 main { position: fixed; inset: 0; overflow: hidden; outline: none; color: #fff8ec; }
 canvas { position: absolute; inset: 0; width: 100%; height: 100%; max-width: none; }
 
+/* If a thumb that slid were taken for a scroll, the page would hear no other finger. */
+canvas, .hud, dialog::backdrop { touch-action: none; }
+
 button:not(.ghost, .primary, .link, th *) { background: #352d66; border-color: transparent; color: #fff8ec; }
 button:not(.ghost, .primary, .link, th *):hover { background: #453b82; }
 button.primary { background: #ffd98c; border-color: transparent; color: #24163a; }

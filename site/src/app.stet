@@ -4,6 +4,7 @@ import ./screens/hud { Hud, Paused }
 import ./screens/menu { Menu }
 import ./screens/result { Result }
 import ./screens/stage { Stage }
+import ./screens/taps
 import ./screens/touch
 
 view Page() {
@@ -11,6 +12,7 @@ view Page() {
     id="stage"
     class="dark"
     tabindex="-1"
+    on.mount={taps.listen()}
     on.pointerdown={touch.notice_pointer(event)}
     on.pointerup={touch.lift(event)}
     on.pointercancel={touch.lift(event)}

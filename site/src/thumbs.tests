@@ -1,7 +1,7 @@
 // What other fingers can do while a thumb is down.
 import test_tabs { BrowserTab, css, role, wait }
 import ./playing { play, way_through }
-import ./touching { hold_right, show_pads, start_by_touch, tap_with_another_finger }
+import ./touching { hold_right, open_phone, show_pads, start_by_touch, tap_with_another_finger }
 
 with test_tabs
 
@@ -125,4 +125,14 @@ test "the result's buttons work for another finger, with a thumb held through th
   expect tab.is_visible("Home before dawn")
   tap_with_another_finger(tab, "Run again")
   expect tab.count(role(:dialog)) == 0 and clock_and_bar(tab) == ("0.00", "0%")
+}
+
+test "a pinch on a button of the menu isn't a tap" {
+  tab = open_phone(360, 700)
+  tab.finger_down("Run home", 140.0, 24.0)
+  tab.finger_down("Run home", 180.0, 24.0, finger: 2)
+  tab.finger_move("Run home", 260.0, 24.0, finger: 2)
+  tab.finger_up(finger: 2)
+  tab.finger_up()
+  expect tab.is_visible("Run home")
 }
