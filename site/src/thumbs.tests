@@ -1,7 +1,10 @@
 // What other fingers can do while a thumb is down.
 import test_tabs { BrowserTab, css, role, wait }
+import ./picture/camera { Camera, Focus }
 import ./playing { play, way_through }
-import ./touching { hold_right, open_phone, show_pads, start_by_touch, tap_with_another_finger }
+import ./touching {
+  hold_right, open_phone, show_pads, start_by_touch, tap_with_another_finger, thumb_on_dialog,
+}
 
 with test_tabs
 
@@ -135,4 +138,43 @@ test "a pinch on a button of the menu isn't a tap" {
   tab.finger_up(finger: 2)
   tab.finger_up()
   expect tab.is_visible("Run home")
+}
+
+const right_pad = ".steer span:last-child"
+
+// Whether her white coat is drawn 0.7 m above the first corner.
+fn is_standing_at_start(tab: BrowserTab, width: Int = 360, height: Int = 700) -> Bool {
+  camera = Camera.on(Focus {}, width, height)
+  (x, y) = (F64(-camera.view.left) * camera.scale, F64(camera.view.top - 700) * camera.scale)
+  pixel = tab.color_at(css("canvas"), x, y)
+  [pixel.r, pixel.g, pixel.b].all(it => it > 200)
+}
+
+// Pauses at 1.00 s, puts a thumb where this pad was, and goes on.
+fn go_on_with_thumb_on(pad: Str) -> BrowserTab {
+  tab = start_by_touch(360, 700)
+  place = tab.bounding_box(css(pad))
+  tab.tap(css(".jump"))
+  wait(1s)
+  tab.tap("Pause")
+  thumb_on_dialog(tab, place)
+  wait(1s)
+  expect tab.is_visible("Paused") and clock_and_bar(tab) == ("1.00", "0%")
+  tap_with_another_finger(tab, "Go on")
+  tab
+}
+
+// She runs 375 + 25 × 150 = 4125 mm in 30 ticks.
+test "she runs on from a pause with a thumb where the Right pad was" {
+  tab = go_on_with_thumb_on(right_pad)
+  wait(500ms)
+  expect clock_and_bar(tab) == ("1.50", "1.5%")
+}
+
+test "she stays standing after a pause with a thumb where the jump pad was" {
+  tab = go_on_with_thumb_on(".jump span")
+  wait(100ms)
+  expect clock_and_bar(tab) == ("1.10", "0%") and is_standing_at_start(tab)
+  wait(400ms)
+  expect clock_and_bar(tab) == ("1.50", "0%") and is_standing_at_start(tab)
 }

@@ -1,5 +1,5 @@
 // Helpers that play the page by touch.
-import test_tabs { BrowserTab, css, open_blank_tab, wait }
+import test_tabs { BoundingBox, BrowserTab, css, open_blank_tab, role, wait }
 
 pub fn open_phone(width: Int, height: Int, browser: Str = "tab") -> BrowserTab {
   tab = open_blank_tab(browser)
@@ -27,4 +27,11 @@ pub fn tap_with_another_finger(tab: BrowserTab, target: Str) {
   box = tab.bounding_box(target)
   tab.finger_down(target, box.width / 2.0, box.height / 2.0, finger: 2)
   tab.finger_up(finger: 2)
+}
+
+// Everything outside an open dialog counts as part of it.
+pub fn thumb_on_dialog(tab: BrowserTab, place: BoundingBox) {
+  dialog = tab.bounding_box(role(:dialog))
+  (x, y) = (place.x + place.width / 2.0, place.y + place.height / 2.0)
+  tab.finger_down(role(:dialog), x - dialog.x, y - dialog.y)
 }
