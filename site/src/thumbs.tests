@@ -1,9 +1,11 @@
 // What other fingers can do while a thumb is down.
-import test_tabs { BrowserTab, css, role, wait }
+import test_tabs { BoundingBox, BrowserTab, css, role, wait }
+import ./play/controls { Button }
 import ./picture/camera { Camera, Focus }
 import ./playing { play, way_through }
 import ./touching {
-  hold_right, open_phone, show_pads, start_by_touch, tap_with_another_finger, thumb_on_dialog,
+  hold_right, open_phone, show_pads, slide_thumb, start_by_touch, tap_with_another_finger,
+  thumb_on_dialog,
 }
 
 with test_tabs
@@ -177,4 +179,71 @@ test "she stays standing after a pause with a thumb where the jump pad was" {
   expect clock_and_bar(tab) == ("1.10", "0%") and is_standing_at_start(tab)
   wait(400ms)
   expect clock_and_bar(tab) == ("1.50", "0%") and is_standing_at_start(tab)
+}
+
+// Whether she is ahead of the start, behind it or standing there, and what's in the jar.
+fn state_of(tab: BrowserTab, width: Int, height: Int) -> (Text, Bool, List<Text>) {
+  (clock_and_bar(tab).1, is_standing_at_start(tab, width, height), tab.texts(css(".jar")))
+}
+
+// What a key that went down in a pause has done, half a second after it.
+table state_after(button: Button) -> (Text, Bool, List<Text>) {
+  :right        => ("1.5%", false, ["Jar: empty"])
+  :left         => ("0%", false, ["Jar: empty"])
+  :jump or :jar => ("0%", true, ["Jar: empty"])
+}
+
+table pad_of(button: Button) -> Str {
+  :left  => ".steer span:first-child"
+  :right => right_pad
+  :jump  => ".jump span"
+  :jar   => ".jar-pad span"
+}
+
+// On these screens, some of the pads' places are under the pause's own box.
+test "a thumb that lands on any pad's place in a pause counts as its key would, by touch or by P" {
+  set_time_limit(240s)
+  (width, height) = each((320, 553), (568, 320))
+  tab = start_by_touch(width, height)
+  tab.press("g")
+  for button in Button.all {
+    for is_by_key in [false, true] {
+      show_pads(tab)
+      tab.tap("Start again")
+      place = tab.bounding_box(css(pad_of(button)))
+      tab.tap(css(".jump"))
+      wait(600ms)
+      if is_by_key { tab.press("p") } else { tab.tap("Pause") }
+      thumb_on_dialog(tab, place)
+
+      // No thumb is quite still.
+      slide_thumb(tab, BoundingBox { ..place, y: place.y - 25.0 })
+      if is_by_key { tab.press("p") } else { tap_with_another_finger(tab, "Go on") }
+      wait(500ms)
+      expect (button, is_by_key, state_of(tab, width, height))
+        == (button, is_by_key, state_after(button))
+      tab.finger_up()
+    }
+  }
+}
+
+test "a thumb may slide from Left to Right in a pause or after it, and stops counting once lifted" {
+  set_time_limit(120s)
+  (lands_in_pause, slides_in_pause) =
+    each((false, false), (false, true), (true, false), (true, true))
+  tab = start_by_touch(360, 700)
+  (left, right) = (tab.bounding_box(css(pad_of(:left))), tab.bounding_box(css(right_pad)))
+  if lands_in_pause { tab.press("right") } else { tab.finger_down(css(".steer"), 40.0, 70.0) }
+  tap_with_another_finger(tab, "Pause")
+  if lands_in_pause { thumb_on_dialog(tab, left) }
+  if slides_in_pause { slide_thumb(tab, right) }
+  tap_with_another_finger(tab, "Go on")
+  if not slides_in_pause { slide_thumb(tab, right) }
+  wait(500ms)
+  expect clock_and_bar(tab) == ("0.50", "1.5%")
+
+  // She takes 375 mm to stop.
+  tab.finger_up()
+  wait(500ms)
+  expect clock_and_bar(tab) == ("1.00", "1.6%")
 }

@@ -29,9 +29,20 @@ pub fn tap_with_another_finger(tab: BrowserTab, target: Str) {
   tab.finger_up(finger: 2)
 }
 
+// The middle of a place in the window, as a point of this element.
+fn point_in(tab: BrowserTab, target: Str, place: BoundingBox) -> (F64, F64) {
+  box = tab.bounding_box(target)
+  (place.x + place.width / 2.0 - box.x, place.y + place.height / 2.0 - box.y)
+}
+
 // Everything outside an open dialog counts as part of it.
 pub fn thumb_on_dialog(tab: BrowserTab, place: BoundingBox) {
-  dialog = tab.bounding_box(role(:dialog))
-  (x, y) = (place.x + place.width / 2.0, place.y + place.height / 2.0)
-  tab.finger_down(role(:dialog), x - dialog.x, y - dialog.y)
+  (x, y) = point_in(tab, role(:dialog), place)
+  tab.finger_down(role(:dialog), x, y)
+}
+
+pub fn slide_thumb(tab: BrowserTab, place: BoundingBox) {
+  front = if tab.count(role(:dialog)) == 0 { css("canvas") } else { role(:dialog) }
+  (x, y) = point_in(tab, front, place)
+  tab.finger_move(front, x, y)
 }
