@@ -24,7 +24,7 @@ view Page() {
   >
     <Stage/>
     if game.phase == :menu { <Menu/> } else { <Hud/> }
-    if touch.is_in_use and game.is_playing { <touch.Pads/> }
+    if (touch.is_in_use and game.is_playing) or game.phase == :paused { <touch.Pads/> }
     if game.phase == :paused { <Paused/> }
     if game.has_settled and game.outcome is some(outcome) { <Result outcome={outcome}/> }
   </main>

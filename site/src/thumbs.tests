@@ -247,3 +247,16 @@ test "a thumb may slide from Left to Right in a pause or after it, and stops cou
   wait(500ms)
   expect clock_and_bar(tab) == ("1.00", "1.6%")
 }
+
+test "a thumb that lands in a pause and is gone again before it ends doesn't count" {
+  tab = start_by_touch(360, 700)
+  place = tab.bounding_box(css(right_pad))
+  tab.tap(css(".jump"))
+  tab.tap("Pause")
+  thumb_on_dialog(tab, place)
+  tap_with_another_finger(tab, "Sound")
+  if each(true, false) { tab.finger_up() } else { tab.cancel_touch() }
+  tab.tap("Go on")
+  wait(500ms)
+  expect clock_and_bar(tab) == ("0.50", "0%")
+}

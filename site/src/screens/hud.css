@@ -43,8 +43,10 @@ i.lamplighter { background: var(--lamplighter); }
 .before-start p { margin-inline: auto; }
 kbd { color: inherit; }
 
-.paused { display: grid; gap: 0.6rem; width: 17rem; }
+/* A thumb may rest on it, so it mustn't select or scroll, and has to fit on a short screen. */
+.paused { display: grid; gap: 0.6rem; width: 17rem; touch-action: none; user-select: none; -webkit-user-select: none; }
 .paused > * { margin: 0; }
+@media (max-height: 360px) { .paused { gap: 0.3rem; padding-block: 0.5rem; } }
 
 /* The clock gives up the middle if a hint needs the width. */
 @media (max-width: 600px), (max-height: 650px) {

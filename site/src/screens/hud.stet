@@ -116,6 +116,9 @@ pub view Paused() {
     aria-label="Paused"
     on.close={game.resume()}
     on.keydown={keyboard.key_down(event)}
+    on.pointerdown={touch.rest_on_pads(event)}
+    on.pointermove={touch.rest_on_pads(event)}
+    on.contextmenu={event.prevent_default()}
   >
     <h2>"Paused"</h2>
     <button class="primary" autofocus on.click={game.resume()}>"Go on"</button>

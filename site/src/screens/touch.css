@@ -3,6 +3,7 @@
   display: flex; justify-content: space-between; align-items: end;
   touch-action: none; user-select: none; -webkit-user-select: none;
 }
+.unseen { visibility: hidden; }
 
 /* The padding is part of the pad, so a thumb that lands a little off still counts. */
 .steer, .jump, .jar-pad { display: flex; gap: 0.5rem; padding: 2.5rem 1rem clamp(0.5rem, 10vh - 2rem, 4rem); }
