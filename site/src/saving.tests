@@ -1,10 +1,11 @@
-// What the page makes of saved bests that are damaged.
+// What the page makes of saved bests that are damaged, and of new ones that it can't save.
 import json
 import test_tabs { BrowserTab, css, role, wait }
 import ./playing { open_game, play, slower_way, way_through }
 import ./rules/route
 import ./streets/plan { Number }
 import ./streets/saved_runs { bridged, written_out }
+import ./touching { open_phone }
 
 with test_tabs
 
@@ -115,4 +116,50 @@ test "bests that were set aside wait for room, if the storage is full" {
   tab.set_storage_full(false)
   reload(tab)
   expect tab.stored(:local, "best-runs") == saved([entry(1)])
+}
+
+fn result_says_unsaved(tab: BrowserTab) -> Bool {
+  tab.has_text(css(".result"), "couldn't be saved")
+}
+
+// Gets home on street 1 with the storage full, and goes on to the menu of street 2.
+fn fail_to_save_a_best() -> BrowserTab {
+  tab = open_phone(375, 553)
+  tab.set_storage_full(true)
+  finish(tab, 1)
+  expect tab.has_text(css("body"), "couldn't be saved")
+  tab.click("Next street")
+  if tab.count(role(:button, "Dismiss")) > 0 { tab.click("Dismiss") }
+  tab
+}
+
+test "a second best that can't be saved is reported too, and the pads are still free" {
+  set_time_limit(960s)
+  tab = fail_to_save_a_best()
+  finish(tab, 2)
+  expect tab.texts(css(".time")) == ["43.60 s"] and result_says_unsaved(tab)
+  tab.tap("Run again")
+  expect_free_pads(tab)
+}
+
+test "once there's room again, the next best is saved along with the one that wasn't" {
+  set_time_limit(960s)
+  tab = fail_to_save_a_best()
+  tab.set_storage_full(false)
+  finish(tab, 2)
+  expect tab.texts(css(".time")) == ["43.60 s"] and not tab.has_text(css("body"), "saved")
+  reload(tab)
+  expect best_times(tab) == ["Lantern Row", "1", "41.08 s", "Magpie Lane", "2", "43.60 s"]
+}
+
+// A finger can't be put on a pad that has anything over it.
+fn expect_free_pads(tab: BrowserTab) {
+  expect tab.count(role(:alert)) == 0
+  for (pad, nth) in [(".steer", 1), (".steer", 2), (".jump", 1), (".jar-pad", 1)] {
+    circle = css("{pad} span:nth-child({nth})")
+    (outer, inner) = (tab.bounding_box(css(pad)), tab.bounding_box(circle))
+    tab.finger_down(css(pad), inner.x - outer.x + 38.0, inner.y - outer.y + 38.0)
+    expect tab.attribute(circle, "class")?.contains("held") == true
+    tab.finger_up()
+  }
 }
