@@ -1,8 +1,10 @@
 // What the page makes of saved bests that are damaged, and of new ones that it can't save.
 import json
 import test_tabs { BrowserTab, css, role, wait }
+import ./ghosts/bests { Bests }
+import ./play/timing
 import ./playing { open_game, play, slower_way, way_through }
-import ./rules/route
+import ./rules/route { Track }
 import ./streets/plan { Number }
 import ./streets/saved_runs { bridged, written_out }
 import ./touching { open_phone }
@@ -162,4 +164,63 @@ fn expect_free_pads(tab: BrowserTab) {
     expect tab.attribute(circle, "class")?.contains("held") == true
     tab.finger_up()
   }
+}
+
+// Whichever screen is up, it owns to a failed save exactly when the best that it shows isn't
+// stored.
+fn expect_stored_or_said(tab: BrowserTab, number: Number) {
+  stored =
+    Bests.read(tab.stored(:local, "best-runs") else "").track_on(number, plan.street_for(number))
+  is_stored = tab.has_text(css("p.best"), "Your best: {timing.seconds(stored?.ticks() else 0)} s")
+  screen =
+    [".result", ".hud", ".menu"].first_where(it => tab.count(css(it)) > 0) else panic("one is up")
+  expect tab.has_text(css("p.best"), "Your best")
+  expect (screen, tab.has_text(css(screen), "saved")) == (screen, not is_stored)
+}
+
+// The result waits a second, in which R or Escape would skip it.
+fn run_and_check_each_screen(tab: BrowserTab, way: Track) {
+  tab.click("Run home")
+  play(tab, way.route)
+  expect tab.count(css(".result")) == 0
+  expect_stored_or_said(tab, 1)
+  wait(1200ms)
+  expect tab.count(css(".result")) == 1
+  for key in ["r", "escape"] {
+    expect_stored_or_said(tab, 1)
+    tab.press(key)
+  }
+
+  expect_stored_or_said(tab, 1)
+}
+
+test "with the storage full, each screen says whether the street's best is stored" {
+  set_time_limit(1440s)
+  tab = open_with(saved([slower_entry(1)]))
+  tab.set_storage_full(true)
+
+  // The first run only equals the stored best. The second beats it, and the third equals that.
+  for way in [slower_way(1), way_through(1), way_through(1)] { run_and_check_each_screen(tab, way) }
+  expect tab.texts(role(:alert)) == ["1 new best couldn't be saved on this device."]
+}
+
+type Save = ghosts | sound | bests_set_aside
+
+test "nothing else that fails to be saved puts a notice over the pads" {
+  set_time_limit(120s)
+  save = each(Save.all)
+  tab = open_phone(375, 553)
+  if save == :bests_set_aside { tab.store(:local, "best-runs.unread", saved([entry(1)])) }
+  tab.set_storage_full(true)
+  reload(tab)
+  tab.tap("Run home")
+  if save != :bests_set_aside {
+    tab.tap("Pause")
+    expect not tab.has_text(css("body"), "saved")
+    tab.tap(if save == :ghosts { "Ghosts" } else { "Sound" })
+    expect tab.has_text(css("body"), "couldn't be saved")
+    tab.tap("Go on")
+  }
+
+  expect_free_pads(tab)
 }
