@@ -28,6 +28,7 @@ button:not(.ghost, .primary, .link, th *):hover { background: #453b82; }
 button.primary { background: #ffd98c; border-color: transparent; color: #24163a; }
 button.primary:hover { background: #ffe7b4; }
 button.ghost { color: inherit; }
+main .unsaved { color: var(--her); }
 
 dialog { --background: #1b163c; --card: #1b163c; border: 1px solid var(--edge); background: #1b163c; color: inherit; }
 dialog::backdrop { background: rgb(16 13 38 / 0.45); backdrop-filter: none; }

@@ -6,8 +6,15 @@ import ../ghosts/bests { Bests }
 import ../ghosts/lamplighter { find_way }
 import ../rules/route { Track }
 
-pub live saved = storage.slot("best-runs", Bests {}, from_text: text => Bests.read(text))
+// Stet's notice of a failed save would lie over the pads, and is only given once.
+pub live saved =
+  storage.slot("best-runs", Bests {}, from_text: text => Bests.read(text), shows_notice: false)
+
 pub live best = @saved.value.track_on(address.number, address.street)
+
+// The streets whose bests would be gone after a reload. The next save that works includes them.
+pub var unsaved = Set<Int>()
+pub live is_best_unsaved = @unsaved.has(address.number)
 
 // Only the open street's run is played through, since a year of them would take many seconds.
 pub live has_lost_runs =
@@ -37,5 +44,8 @@ task guide_lamplighter {
 // Returns the best time from before this run, which another tab may only just have set.
 pub fn record(track: Track) -> Int? {
   (number, street) = (address.number, address.street)
-  @saved.change(bests => bests.offer(number, street, track))
+  previous_best = @saved.change(bests => bests.offer(number, street, track))
+  is_new_best = if previous_best is some(ticks) { track.ticks() < ticks } else { true }
+  if not @saved.has_failed { @unsaved = Set() } else if is_new_best { @unsaved.add(number) }
+  previous_best
 }

@@ -24,7 +24,10 @@ pub view Hud() {
     <div class="where" class.under-hint={@hint is not none}>
       <h1>"{plan.name_of(address.number)} " <small>"No. {address.number}"</small></h1>
       if rivals.best is some(best) {
-        <p class="best">"Your best: {timing.seconds(best.ticks())} s"</p>
+        <p class="best">
+          "Your best: {timing.seconds(best.ticks())} s"
+          if rivals.is_best_unsaved { <span class="unsaved">", not saved"</span> }
+        </p>
       }
     </div>
     <div class="clock">
@@ -142,5 +145,8 @@ pub view Paused() {
       />
       "Sound"
     </label>
+    if preferences.are_unsaved {
+      <small class="unsaved" role="alert">"These couldn't be saved."</small>
+    }
   </dialog.Dialog>
 }

@@ -28,6 +28,11 @@ pub view Menu() {
         which = if rivals.saved.value.routes.size == 0 { "Your" } else { "Some" }
         <p class="lost" role="alert">"{which} saved runs couldn't be read."</p>
       }
+      if rivals.unsaved.size > 0 {
+        <p class="lost" role="alert">
+          "{rivals.unsaved.size.with_noun("new best", "new bests")} couldn't be saved on this device."
+        </p>
+      }
     </header>
     <footer>
       <div class="choices">

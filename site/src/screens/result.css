@@ -1,5 +1,6 @@
 .result { width: min(52rem, 100vw - 1.5rem); max-width: none; text-align: center; }
 .result > * { margin: 0; }
+@media (max-height: 360px) { .result { padding-block: 0.5rem; } }
 h2 { font-size: 1.3rem; }
 .time { color: inherit; font-size: clamp(2rem, 9vh, 4rem); font-weight: 800; line-height: 1.15; }
 

@@ -8,6 +8,7 @@ import ../play/timing
 import ../play/verdict
 import ../rules/route { Track }
 import ../streets/plan
+import ./touch
 
 pub view Result(outcome: Outcome) {
   ticks = outcome.track.ticks()
@@ -17,6 +18,7 @@ pub view Result(outcome: Outcome) {
     aria-label="Result"
     on.close={game.start(:menu)}
     on.keydown={keyboard.key_down(event)}
+    on.pointerdown={touch.notice_pointer(event)}
   >
     <h2>{verdict.headline(ticks)}</h2>
     <p class="time">"{timing.seconds(ticks)} s"</p>
@@ -30,6 +32,9 @@ pub view Result(outcome: Outcome) {
       </li>
       <li>{verdict.borrowings(outcome.track.loans.size)}</li>
     </ul>
+    if rivals.is_best_unsaved {
+      <p class="unsaved" role="alert">"Your best couldn't be saved on this device."</p>
+    }
     <Ways outcome={outcome}/>
     <div class="buttons">
       <button class="primary" autofocus on.click={game.start(:ready)}>"Run again"</button>
