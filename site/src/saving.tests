@@ -6,7 +6,7 @@ import ./play/timing
 import ./playing { open_game, play, slower_way, way_through }
 import ./rules/route { Track }
 import ./streets/plan { Number }
-import ./streets/saved_runs { bridged, written_out }
+import ./streets/saved_runs { bridged, jumped_unasked, written_out }
 import ./touching { open_phone }
 
 with test_tabs
@@ -83,15 +83,16 @@ test "a run that no longer gets home is reported on its own street" {
   expect tab.texts(role(:alert)) == [] and tab.is_visible("Your best: 43.60 s")
 }
 
-test "a best from when a fall emptied the jar is shown, and lasts through a later save" {
+test "a best from when a fall emptied the jar, or made her jump, lasts through a later save" {
   set_time_limit(480s)
-  earlier = json.encode((1, written_out(bridged)))
+  (letters, time) = each((bridged, "40.00 s"), (jumped_unasked, "36.45 s"))
+  earlier = json.encode((1, written_out(letters)))
   tab = open_with(saved([earlier]))
-  expect tab.texts(css(".best")) == ["Your best: 40.00 s"] and tab.texts(role(:alert)) == []
+  expect tab.texts(css(".best")) == ["Your best: {time}"] and tab.texts(role(:alert)) == []
   tab.click("Next street")
   finish(tab, 2)
   reload(tab)
-  expect best_times(tab) == ["Lantern Row", "1", "40.00 s", "Magpie Lane", "2", "43.60 s"]
+  expect best_times(tab) == ["Lantern Row", "1", time, "Magpie Lane", "2", "43.60 s"]
   expect tab.stored(:local, "best-runs") == saved([earlier, entry(2)])
 }
 

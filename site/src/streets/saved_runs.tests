@@ -80,6 +80,12 @@ pub const bridged = """
   R6 r48 R6 r48 R6 r18 l12 r102 R6 r246
   """
 
+// A best on street 1 from when a jump key that was held through a fall made her jump again.
+pub const jumped_unasked = """
+  S120 R30 S30 J1 S83 R36 r18 R6 r42 R6 r48 R6 r162 R12 r246 R6 L6 l6 R6 l6 L6 r66 R6 r54 R12
+  r24 R6 r138 R12 r96 R12 r36 R6 r108 R12 r30 R6 r60 R12 r36 R6 r42 R6 r36 R6 r48 R6 r48 R6 r369
+  """
+
 pub fn written_out(repeats: Str) -> Text {
   var letters = ""
   for word in repeats.words() {
@@ -106,4 +112,10 @@ test "a best from when a fall emptied the jar keeps its time and its ghost" {
   third = ghost_of(bridged)
   expect third.ticks() == 2400 and presses(third) == presses(first)
   expect Track.of(street_for(1), third.route) is none
+}
+
+test "a best that needs the jump after a fall keeps its time and its ghost" {
+  ghost = ghost_of(jumped_unasked)
+  expect ghost.ticks() == 2187 and path_digest(ghost) == 155_872_431
+  expect (ghost.pose_at(282).x(), ghost.pose_at(282).body.bottom) == (2070, 3680)
 }
