@@ -1,5 +1,5 @@
 // Checks that she and the door are drawn where the collisions have them.
-import test_tabs { TestColor }
+import test_tabs { TestColor, css }
 import ./ghosts/search
 import ./playing { saved_text, way_through }
 import ./rules/rect { Rect }
@@ -95,6 +95,32 @@ test "a leap goes on after a pause if Space is still down, and is cut short if i
   viewer.tab.press("p")
   viewer.follow(route, 12)
   expect_her_in_her_body(viewer)
+}
+
+test "a jump key that's held through a fall starts no jump, and a new press does" {
+  set_time_limit(240s)
+  var viewer = Viewer(1, :close)
+  (tab, held) = (viewer.tab, Keys { is_jumping: true })
+  tab.key_down("space")
+  viewer.wait_as_if(held, until: 120)
+  tab.key_down("right")
+  viewer.wait_as_if(Keys { ..held, steer: :right }, until: 150)
+  tab.key_up("right")
+  viewer.wait_as_if(held, until: 180)
+  tab.press("down")
+  viewer.wait_as_if(Keys { uses_jar: true }, until: 181)
+  for tick in [264, 282, 300] {
+    viewer.wait_as_if(Keys {}, until: tick)
+    expect viewer.run.falls == 1 and viewer.run.runner.body == Runner(0, 0).body
+    expect_her_in_her_body(viewer)
+    expect tab.texts(css(".jar")) == ["Jar: blue"]
+  }
+
+  // The street lamp's glass is behind her coat by now, so this looks for her chin.
+  tab.key_up("space")
+  tab.key_down("space")
+  viewer.wait_as_if(held, until: 324)
+  expect viewer.run.runner.body.bottom == 3660 and viewer.color_at(60, 3660 + 1100) == skin
 }
 
 // Along its middle, a label has only its bright letters and its dark plate between them.

@@ -52,6 +52,16 @@ pub fn Viewer.hold(edit self, keys: Keys) {
 // Plays whole frames of keys.
 fn Viewer.play(edit self, route: [Keys]) {
   @held = play_from(@tab, @held, route)
+  @play_by_rules(route)
+}
+
+// For a test that presses the page's keys itself, these are what the rules should be getting.
+pub fn Viewer.wait_as_if(edit self, keys: Keys, until: Int) {
+  wait(100ms * (until / search.stride - @run.tick / search.stride))
+  @play_by_rules(List.filled(until - @run.tick, keys))
+}
+
+fn Viewer.play_by_rules(edit self, route: [Keys]) {
   for keys in route {
     @run.step(@street, keys)
     @focus.follow(@run.runner.body)
