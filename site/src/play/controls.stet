@@ -1,5 +1,7 @@
 // Turns presses and releases into the keys for each tick.
-import ../rules/runner { Keys, Steer }
+import ../rules/run { Run }
+import ../rules/runner { Keys, Runner, Steer }
+import ../rules/street { Street }
 
 pub type Button = left | right | jump | jar
 
@@ -33,6 +35,9 @@ pub fn Controls.press(edit self, source: Str, button: Button, is_leaping: Bool =
   // A press of the jar counts once, however long it's held.
   claim @jar_presses
     == old @jar_presses + if button == :jar and not (old self).has(source, button) { 1 } else { 0 }
+
+  claim if button != :jump { @is_jump_owed == old @is_jump_owed }
+  claim @was_jumping == old @was_jumping
 
   if @has(source, button) { return }
   if button == :jar { @jar_presses += 1 }
@@ -68,7 +73,11 @@ pub fn Controls.with_keys_of(self, now: Controls) -> Controls {
   Controls { ..self, holds: now.holds, is_jump_owed: @is_jump_owed and not is_jump_let_go }
 }
 
-pub fn Controls.release(edit self, source: Str) { @holds.retain(hold => hold.source != source) }
+pub fn Controls.release(edit self, source: Str) {
+  claim @is_jump_owed == old @is_jump_owed and @was_jumping == old @was_jumping
+
+  @holds.retain(hold => hold.source != source)
+}
 
 pub fn Controls.has(self, source: Str, button: Button) -> Bool {
   @holds.has(Hold { source, button })
@@ -77,6 +86,29 @@ pub fn Controls.has(self, source: Str, button: Button) -> Bool {
 pub fn Controls.is_down(self, source: Str) -> Bool { @holds.any(hold => hold.source == source) }
 
 pub fn Controls.is_held(self, button: Button) -> Bool { @holds.any(hold => hold.button == button) }
+
+// Whether no press of jump is on its way to her, nor anything that she would take for one.
+spec fn Controls.has_no_press_for(self, runner: Runner) -> Bool {
+  not @is_jump_owed and not runner.remembers_press() and (runner.was_jumping or not @was_jumping)
+}
+
+// Plays one tick of the run, and returns the keys that it was given.
+pub fn Controls.drive(edit self, edit run: Run, street: Street) -> Keys {
+  claim run == (old run).after_step(street, result)
+
+  // She only jumps for a press. Until the next one, nothing sends her upward, whatever is held.
+  claim if (old self).has_no_press_for(old run.runner) {
+    @has_no_press_for(run.runner) and run.runner.speed_y <= max(old run.runner.speed_y, 0)
+  }
+
+  // No press from before a fall counts after it. Every key that's down is still down.
+  claim if run.falls != old run.falls { @has_no_press_for(run.runner) }
+  claim @holds == old @holds
+
+  keys = @next_keys()
+  run.step(street, keys)
+  keys
+}
 
 // A press of jump always shows as a tick without it and then a tick with it, even if the key went
 // up or down again between two ticks.

@@ -117,10 +117,8 @@ pub fn tick() {
 }
 
 fn step() {
-  keys = @controls.next_keys()
-  @route.push(keys)
   before = @run
-  @run.step(address.street, keys)
+  @route.push(@controls.drive(edit @run, address.street))
   for cue in cues.between(address.street, before, @run) {
     @hints.notice(cue, @run.tick)
     if preferences.plays_sound { sound.play(cue) }

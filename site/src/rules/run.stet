@@ -42,6 +42,7 @@ pub fn Run.marked_lamp(self, street: Street) -> Lamp? {
 // The runner after a tick's move, before any fall is counted.
 fn Run.moved_runner(self, street: Street, keys: Keys) -> Runner {
   claim runner.is_fair_move(@scene(street), @runner, keys, result)
+  claim runner.jumps_only_for_a_press(@runner, keys, result)
 
   var moved = @runner
   moved.step(@scene(street), keys)

@@ -55,7 +55,7 @@ pub type Runner {
 // Stands her with the middle of her feet at this point.
 pub fn Runner.new(x: Int, y: Int) -> Runner {
   claim result.body.left + result.body.right == 2 * x and result.body.bottom == y
-  claim result.speed_x == 0 and result.speed_y == 0
+  claim result.speed_x == 0 and result.speed_y == 0 and not result.remembers_press()
 
   left = x - width / 2
   Runner { body: Rect { left, right: left + width, bottom: y, top: y + height } }
@@ -69,6 +69,9 @@ pub fn Runner.x(self) -> Int {
 
 // Whether she's rising in a jump that letting go would cut short.
 pub fn Runner.is_leaping(self) -> Bool { @last_footing == :ground and @speed_y > hop_speed }
+
+// Whether a press that came too early may still make her jump.
+pub spec fn Runner.remembers_press(self) -> Bool { @jump_grace != 0 }
 
 // She moves across first and then up or down, so this is where her path turns.
 pub spec fn elbow(from: Rect, to: Rect) -> Rect { Rect { ..from, left: to.left, right: to.right } }
@@ -115,10 +118,18 @@ pub spec fn is_fair_move(scene: Scene, before: Runner, keys: Keys, after: Runner
   is_path_clear and is_whole_across and is_whole_up and is_footing_true
 }
 
+// Only the jump key's going down sends her upward, in that tick or soon after.
+pub spec fn jumps_only_for_a_press(before: Runner, keys: Keys, after: Runner) -> Bool {
+  is_pressed = (keys.is_jumping and not before.was_jumping) or before.remembers_press()
+  after.was_jumping == keys.is_jumping
+    and (is_pressed or (not after.remembers_press() and after.speed_y <= max(before.speed_y, 0)))
+}
+
 // Plays one tick.
 pub fn Runner.step(edit self, scene: Scene, keys: Keys) {
   proved require scene.shadow == @body
   claim is_fair_move(scene, old self, keys, self)
+  claim jumps_only_for_a_press(old self, keys, self)
 
   self = @urged_by(keys)
   @move_across(scene)
@@ -138,6 +149,7 @@ fn Runner.urged_by(take self, keys: Keys) -> Runner {
 
   // She never hangs in the air: without a jump, she is either dropping or rising more slowly.
   claim if not may_jump { result.speed_y < 0 or result.speed_y < old @speed_y }
+  claim jumps_only_for_a_press(old self, keys, result)
 
   @steer(keys.steer)
   @fall(keys)
