@@ -105,8 +105,16 @@ pub fn Controls.drive(edit self, edit run: Run, street: Street) -> Keys {
   claim if run.falls != old run.falls { @has_no_press_for(run.runner) }
   claim @holds == old @holds
 
-  keys = @next_keys()
+  (keys, falls) = (@next_keys(), run.falls)
   run.step(street, keys)
+
+  // At her corner she would take a held key for a press. Saved bests rely on that rule, so the key
+  // is kept from her here instead.
+  if run.falls != falls {
+    @was_jumping = false
+    @is_jump_owed = false
+  }
+
   keys
 }
 

@@ -92,6 +92,17 @@ test "a jump that a pause got in front of is made afterward, unless its key was 
   }
 }
 
+test "a press in the last tick of a fall starts no jump at her corner, and Left still counts" {
+  street = plan.street_for(1)
+  var controls = Controls(), run = Run { runner: Runner(0, -7390) }
+  controls.press("ArrowLeft", :left)
+  controls.press("Space", :jump)
+  _ = controls.next_keys()
+  controls.press("KeyW", :jump)
+  for _ in 0..7 { _ = controls.drive(edit run, street) }
+  expect (run.falls, run.runner.x(), run.runner.body.bottom) == (1, -525, 0)
+}
+
 fn jar_ticks(edit controls: Controls) -> List<Bool> {
   List.filled_by(3, _ => controls.next_keys().uses_jar)
 }
