@@ -156,7 +156,7 @@ test "the jar's longest name fits beside the clock" {
   tab.press("down")
   wait(100ms)
   expect tab.texts(css(".jar")) == ["Jar: magenta"]
-  for (width, height) in [(390, 800), (320, 568), (610, 340)] {
+  for (width, height) in [(390, 800), (320, 568), (610, 340), (568, 320), (553, 680)] {
     tab.resize(width, height)
     name = tab.bounding_box(css(".jar span"))
     expect name.x + name.width <= F64(width) - 16.0

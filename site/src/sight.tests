@@ -97,8 +97,8 @@ test "the hint about the lamps leaves her in sight in the subway" {
 // The smallest screens, some common ones, and those on either side of each change of layout.
 const screens: List<(Int, Int)> = [
   (320, 553), (375, 553), (442, 553), (443, 553), (600, 553), (360, 640), (390, 844), (600, 750),
-  (600, 749), (568, 320), (601, 320), (667, 375), (844, 390), (1400, 320), (700, 500), (601, 651),
-  (700, 650), (700, 651), (768, 1024), (1024, 768), (1280, 720), (1920, 1080),
+  (600, 749), (568, 320), (601, 320), (667, 375), (844, 390), (1400, 320), (700, 500), (601, 701),
+  (740, 700), (740, 701), (768, 1024), (1024, 768), (1280, 720), (1920, 1080),
 ]
 
 // Neither she nor any surface is ever drawn above the ceiling, which camera.stet proves. So words

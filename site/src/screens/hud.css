@@ -49,14 +49,14 @@ kbd { color: inherit; }
 @media (max-height: 360px) { .paused { gap: 0.3rem; padding-block: 0.5rem; } }
 
 /* The clock gives up the middle if a hint needs the width. */
-@media (max-width: 600px), (max-height: 650px) {
+@media (max-width: 600px), (max-height: 700px) {
   .hud { column-gap: 0.5rem; padding: 2px 0.5rem 1.5rem; }
   .hud:not(.watching) .where { min-width: min(17rem, 100vw - 18.5rem); }
   h1 { font-size: 1rem; }
   p.best { font-size: 0.8rem; }
   .advice p { padding-block: 0.1em; }
   .clock { grid-template-columns: 1fr auto minmax(6.75rem, 1fr); width: clamp(10.5rem, 28vw, 24rem); }
-  [role=timer] { line-height: 1; }
+  [role=timer] { font-size: clamp(1.2rem, min(4.5vh, 3.4vw), 2.4rem); line-height: 1; }
   .dawn { font-size: 0.75rem; line-height: 1; }
   .jar { padding-left: 0.5rem; font-size: 0.75rem; }
   .progress { margin-block: 0.1rem; }
@@ -67,6 +67,7 @@ kbd { color: inherit; }
   .hud { grid-template: "words tools" minmax(3.6rem, auto) "clock clock" / 1fr auto; padding: 0.4rem 1rem 1.5rem; }
   .clock { grid-template-columns: 1fr auto 1fr; width: 100%; }
   .dawn { grid-area: 1 / 1; text-align: start; }
+  [role=timer] { font-size: min(4.5vh, 8vw, 2.4rem); }
   [role=timer], .jar { grid-row: 1; }
   .progress { margin-block: 0.4rem 0; }
 }
